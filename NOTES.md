@@ -1,0 +1,17 @@
+# Notes
+
+## Open questions about the spec
+- **Which percentile?** The spec names no definition. The interval's ends are the k-th smallest and k-th largest estimates, where k is (replicates + 1) × (1 − level) / 2, rounded down. Software that interpolates gives slightly different ends.
+- **Which two-sided p-value?** It's twice the smaller tail, and at most 1, since that suits a statistic that isn't centered on zero too.
+- **What's a tie?** Rounding can split statistics that are equal on paper, which would make a p-value too small. So statistics that are very close count as tied.
+
+Changing any of these answers would change results that have already been handed in or published.
+
+## Rules that must always hold
+1. The same seed and the same child names always give the same draws, in every release.
+2. Adding a student, a table or a replicate never shifts the draws of another.
+3. The seed path that comes with a result reproduces it.
+4. A bootstrap only picks rows of my dataset, and favors none of them.
+5. A shuffle has exactly my values, each as many times as I gave it.
+6. A p-value is never below 1 / (permutations + 1), or above 1.
+7. Nothing is seeded from system entropy without the one marked call, and a course can ban that call.

@@ -1,0 +1,3 @@
+// Bootstrap and permutation resampling from seeded, splittable random streams.
+
+pub module
