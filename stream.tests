@@ -1,0 +1,50 @@
+fn first_draws(take stream: Stream) -> List<u64> { List.filled_by(3, _ => stream.next()) }
+
+// These values come from a separate implementation in Python. If they ever change, so does every
+// result that anyone has handed in or published.
+test "draws are the same in every release" {
+  course = Stream.new(2027)
+  expect first_draws(course) == [12301670056545188856, 6683450204608504637, 14580286861094318296]
+  expect first_draws(course.child("Zoë").child("table 2"))
+    == [12182436137478274104, 7656226629766983914, 3053155710498120048]
+
+  var ann = course.child("ann")
+  expect List.filled_by(10, _ => ann.below(6)) == [0, 0, 3, 5, 0, 1, 1, 1, 0, 1]
+}
+
+test "a stream is found again from its printed path" (seed: u64, names: List<Text>) {
+  var stream = Stream.new(seed)
+  for name in names { stream = stream.child(name) }
+  path = SeedPath.read("{stream.path}") else panic("a printed path reads back")
+  expect first_draws(Stream.at(path)) == first_draws(stream)
+}
+
+test "other draws and other children don't shift a child" (seed: u64, others: List<Text>) {
+  var course = Stream.new(seed)
+  expected = first_draws(course.child("ann"))
+  for name in others {
+    _ = course.next()
+    _ = first_draws(course.child(name))
+  }
+
+  expect first_draws(course.child("ann")) == expected
+}
+
+test "paths that are nearly alike have different draws" {
+  one = Stream.new(1)
+  streams = [
+    one,
+    Stream.new(12),
+    one.child("2"),
+    one.child(""),
+    one.child("").child(""),
+    one.child("ab"),
+    one.child("Ab"),
+    one.child("a/b"),
+    one.child("a%2Fb"),
+    one.child("a").child("b"),
+    one.child("b").child("a"),
+  ]
+
+  expect Set.of(streams.map(stream => first_draws(stream))).size == streams.size
+}
