@@ -5,12 +5,36 @@ pub module
 must only panic explicitly
 
 import ./generator
+import ./percentile
 import ./seed_path
 import ./stream as streams
 
 pub type Bound = generator.Bound
+pub type Fraction = percentile.Fraction
+pub type Level = percentile.Level
 pub type SeedPath = seed_path.SeedPath
 pub type Stream = streams.Stream
+
+// A number of resamples.
+pub type Count = Size where it >= 1
+
+// A NaN is refused because it has no rank, and to skip it would silently bias the answer.
+pub type Problem =
+  | empty_dataset
+  | too_few_replicates(Int)  // This holds the number that the level needs.
+  | nan_for_dataset
+  | nan_for_replicate(Size)
+
+pub Problem is Shown {
+  fn text(self) -> Text uses nothing {
+    match self {
+      :empty_dataset => "the dataset is empty"
+      :too_few_replicates(needed) => "this confidence level needs at least {needed} replicates"
+      :nan_for_dataset => "the statistic of the dataset is NaN"
+      :nan_for_replicate(replicate) => "the statistic of replicate {replicate} is NaN"
+    }
+  }
+}
 
 // To get the same values again, repeat the call with `Stream.at(path)` and this replicate.
 pub data Resample<T> { values: List<T>, path: SeedPath, replicate: Size }
@@ -50,4 +74,65 @@ pub fn shuffle<T: Copy>(stream: Stream, dataset: [T], replicate: Size) -> Resamp
   var draws = stream.child("permutation-{replicate}"), values = copy dataset
   for last in reverse 1..values.size { values.swap(last, draws.below(last + 1)) }
   Resample { values, path: stream.path, replicate }
+}
+
+// To get the same interval again, repeat the call with `Stream.at(path)`.
+pub data Interval {
+  observed: F64,  // The statistic of the dataset itself.
+  low: F64,
+  high: F64,
+  level: Level,
+  distribution: List<F64>,  // The statistic of each resample, by its replicate number.
+  path: SeedPath,
+}
+
+// Returns a percentile interval for a statistic, from `bootstrap`'s first `replicates` resamples.
+pub fn bootstrap_interval<T: Copy, E>(
+  stream: Stream,
+  dataset: [T],
+  statistic: readonly fn([T]) -> F64 fails E,
+  level: Level = 0.95,
+  replicates: Count = 9999,
+) -> Interval fails Problem | E uses nothing {
+  claim if succeeds {
+    result.path == stream.path and result.distribution.size == replicates
+  }
+
+  claim if succeeds {
+    result.low <= result.high
+      and percentile.is_central(result.low, result.high, result.distribution, level)
+      and percentile.is_tight(result.low, result.high, result.distribution, level)
+  }
+
+  needed = percentile.estimates_needed(level)
+  if replicates < needed { fail Problem.too_few_replicates(needed) }
+
+  observed = observe(dataset, statistic)
+  distribution = distribution_of(replicates, n => statistic(bootstrap(stream, dataset, n).values))
+  (low, high) = percentile.ends(distribution, level)
+  Interval { observed, low, high, level, distribution, path: stream.path }
+}
+
+fn observe<T: Copy, E>(dataset: [T], statistic: readonly fn([T]) -> F64 fails E) -> F64
+    fails Problem | E {
+  if dataset.is_empty() { fail Problem.empty_dataset }
+  observed = statistic(dataset)
+  if observed.is_nan() { fail Problem.nan_for_dataset }
+  observed
+}
+
+fn distribution_of<E>(count: Count, statistic_of: readonly fn(Size) -> F64 fails E) -> List<F64>
+    fails Problem | E {
+  claim if succeeds {
+    result.size == count and every value in result { not value.is_nan() }
+  }
+
+  var distribution = List<F64>()
+  for replicate in 0..count {
+    value = statistic_of(replicate)
+    if value.is_nan() { fail Problem.nan_for_replicate(replicate) }
+    distribution.push(value)
+  }
+
+  distribution
 }

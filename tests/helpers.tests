@@ -1,0 +1,5 @@
+pub fn mean(values: [F64]) -> F64 {
+  var total = 0.0
+  for value in values { total += value }
+  total / F64(values.size)
+}
