@@ -5,18 +5,24 @@ pub module
 must only panic explicitly
 
 import ./generator
+import ./p_value
 import ./percentile
 import ./seed_path
 import ./stream as streams
 
+pub type Alternative = p_value.Alternative
 pub type Bound = generator.Bound
 pub type Fraction = percentile.Fraction
 pub type Level = percentile.Level
 pub type SeedPath = seed_path.SeedPath
 pub type Stream = streams.Stream
+pub type TieTolerance = p_value.TieTolerance
 
 // A number of resamples.
 pub type Count = Size where it >= 1
+
+// This leaves room for a statistic to lose six of its digits, as a difference of close means can.
+pub const default_tie_tolerance = 1e-9
 
 // A NaN is refused because it has no rank, and to skip it would silently bias the answer.
 pub type Problem =
@@ -28,7 +34,7 @@ pub type Problem =
 pub Problem is Shown {
   fn text(self) -> Text uses nothing {
     match self {
-      :empty_dataset => "the dataset is empty"
+      :empty_dataset => "the dataset, or one of its groups, is empty"
       :too_few_replicates(needed) => "this confidence level needs at least {needed} replicates"
       :nan_for_dataset => "the statistic of the dataset is NaN"
       :nan_for_replicate(replicate) => "the statistic of replicate {replicate} is NaN"
@@ -68,6 +74,7 @@ pub fn bootstrap<T: Copy>(stream: Stream, dataset: [T], replicate: Size) -> Resa
 
 // Puts the dataset's rows in a random order, by the Fisher-Yates shuffle.
 pub fn shuffle<T: Copy>(stream: Stream, dataset: [T], replicate: Size) -> Resample<T> uses nothing {
+  claim result.values.size == dataset.size
   claim is_permutation(result.values, dataset)
   claim result.path == stream.path and result.replicate == replicate
 
@@ -111,6 +118,65 @@ pub fn bootstrap_interval<T: Copy, E>(
   distribution = distribution_of(replicates, n => statistic(bootstrap(stream, dataset, n).values))
   (low, high) = percentile.ends(distribution, level)
   Interval { observed, low, high, level, distribution, path: stream.path }
+}
+
+// To get the same p-value again, repeat the call with `Stream.at(path)`.
+pub data PermutationTest {
+  observed: F64,  // The statistic of the dataset itself.
+  p_value: F64,
+  alternative: Alternative,
+  distribution: List<F64>,  // The statistic of each shuffle, by its replicate number.
+  path: SeedPath,
+}
+
+// Tests whether the order of the rows matters to a statistic, by comparing the dataset with
+// `shuffle`'s first `permutations` shuffles of it.
+pub fn permutation_test<T: Copy, E>(
+  stream: Stream,
+  dataset: [T],
+  statistic: readonly fn([T]) -> F64 fails E,
+  alternative: Alternative = :two_sided,
+  permutations: Count = 9999,
+  tie_tolerance: TieTolerance = default_tie_tolerance,
+) -> PermutationTest fails Problem | E uses nothing {
+  claim if succeeds {
+    result.path == stream.path and result.distribution.size == permutations
+  }
+
+  claim if succeeds { 1.0 / F64(permutations + 1) <= result.p_value <= 1.0 }
+
+  observed = observe(dataset, statistic)
+  distribution = distribution_of(permutations, n => statistic(shuffle(stream, dataset, n).values))
+  p = p_value.of(observed, distribution, alternative, tie_tolerance)
+  PermutationTest { observed, p_value: p, alternative, distribution, path: stream.path }
+}
+
+// Tests whether two groups differ, by shuffling their rows together and dealing them back into
+// groups of the same sizes.
+pub fn two_sample_test<T: Copy, E>(
+  stream: Stream,
+  first: [T],
+  second: [T],
+  statistic: readonly fn([T], [T]) -> F64 fails E,
+  alternative: Alternative = :two_sided,
+  permutations: Count = 9999,
+  tie_tolerance: TieTolerance = default_tie_tolerance,
+) -> PermutationTest fails Problem | E uses nothing {
+  claim if succeeds {
+    result.path == stream.path and result.distribution.size == permutations
+  }
+
+  claim if succeeds { 1.0 / F64(permutations + 1) <= result.p_value <= 1.0 }
+
+  if first.is_empty() or second.is_empty() { fail Problem.empty_dataset }
+  permutation_test(
+    stream,
+    first + second,
+    rows => statistic(rows[..first.size], rows[first.size..]),
+    alternative,
+    permutations,
+    tie_tolerance,
+  )
 }
 
 fn observe<T: Copy, E>(dataset: [T], statistic: readonly fn([T]) -> F64 fails E) -> F64

@@ -1,0 +1,42 @@
+// Turns the statistics of the shuffled datasets into a p-value.
+
+// Which statistics count as evidence against chance: high ones, low ones or both.
+pub type Alternative = two_sided | greater | less
+
+// How close two statistics must be to tie, as a share of their usual size.
+pub type TieTolerance = F64 where 0.0 <= it < 1.0
+
+// The dataset as it was given is one of the orders that chance could have made, so it's counted
+// along with the shuffles. That's why a p-value is never 0.
+pub fn of(
+  observed: F64,
+  shuffled: [F64],
+  alternative: Alternative,
+  tolerance: TieTolerance,
+) -> F64 {
+  claim 1.0 / F64(shuffled.size + 1) <= result <= 1.0
+
+  margin = tie_margin(observed, shuffled, tolerance)
+  at_least = 1 + shuffled.count(value => value >= observed - margin)
+  at_most = 1 + shuffled.count(value => value <= observed + margin)
+  orders = shuffled.size + 1
+  extreme = match alternative {
+    :greater => at_least
+    :less => at_most
+    :two_sided => min(2 * min(at_least, at_most), orders)
+  }
+
+  F64(extreme) / F64(orders)
+}
+
+// Adding the same numbers in another order can round differently, and a tie that's lost that way
+// makes the p-value too small. The observed statistic can't set the scale alone, since it may be
+// nothing but rounding error around zero, so the median size of the others is used if it's larger.
+fn tie_margin(observed: F64, shuffled: [F64], tolerance: TieTolerance) -> F64 {
+  if not observed.is_finite() { return 0.0 }
+
+  var sizes = shuffled.filter_map(value => if value.is_finite() { value.abs() } else { none })
+  sizes.sort()
+  scale = if sizes.is_empty() { observed.abs() } else { max(observed.abs(), sizes[sizes.size / 2]) }
+  tolerance * scale
+}

@@ -1,0 +1,103 @@
+import resample { Alternative, Stream }
+import ./helpers { mean }
+
+const treated = [24.0, 31.0, 28.0, 35.0, 27.0]
+const control = [22.0, 25.0, 19.0, 28.0, 21.0, 26.0]
+
+fn mean_difference(first: [F64], second: [F64]) -> F64 { mean(first) - mean(second) }
+
+fn trend(values: [F64]) -> F64 { mean(List.filled_by(values.size, i => F64(i) * values[i])) }
+
+// These values come from a separate implementation in Python that uses exact fractions, and must
+// never change.
+test "a p-value is the same in every release" {
+  ann = Stream.new(2027).child("ann")
+  outcome = resample.two_sample_test(ann, treated, control, mean_difference)
+  expect outcome.observed == 5.5 and outcome.p_value == 0.0498 and "{outcome.path}" == "2027/ann"
+  expect resample.two_sample_test(ann, treated, control, mean_difference, :greater).p_value
+    == 0.0249
+  expect resample.two_sample_test(ann, treated, control, mean_difference, :less).p_value == 0.983
+}
+
+test "a test's path reproduces it" (seed: u64, name: Text, alternative: Alternative) {
+  var stream = Stream.new(seed).child(name)
+  _ = stream.next()
+  outcome = resample.permutation_test(stream, control, trend, alternative, 20)
+  expect resample.permutation_test(Stream.at(outcome.path), control, trend, alternative, 20)
+    == outcome
+}
+
+test "each shuffle can be drawn alone, and more of them don't shift it" (seed: u64) {
+  stream = Stream.new(seed)
+  alone = List.filled_by(20, n => trend(resample.shuffle(stream, control, n).values))
+  expect resample.permutation_test(stream, control, trend, permutations: 5).distribution
+    == alone[..5]
+  expect resample.permutation_test(stream, control, trend, permutations: 20).distribution == alone
+}
+
+test "overwhelming evidence gives the smallest p-value, and not zero" {
+  rising = List.filled_by(30, i => F64(i))
+  expect resample.permutation_test(Stream.new(1), rising, trend, :greater, 99).p_value == 0.01
+  expect resample.permutation_test(Stream.new(1), rising, trend, :two_sided, 99).p_value == 0.02
+}
+
+// Sums of whole numbers are exact, so they show which shuffles of the tenths really tie.
+test "rounding doesn't change a p-value" (
+  seed: u64,
+  first: [u8; 4],
+  second: [u8; 4],
+  alternative: Alternative,
+) {
+  stream = Stream.new(seed)
+  wholes = (first[..] + second[..]).map(n => F64(980 + Int(n % 8)))
+  tenths = wholes.map(n => n / 10.0)
+  exact = resample.two_sample_test(
+    stream,
+    wholes[..4],
+    wholes[4..],
+    mean_difference,
+    alternative,
+    50,
+    0.0,
+  )
+  rounded =
+    resample.two_sample_test(stream, tenths[..4], tenths[4..], mean_difference, alternative, 50)
+  expect rounded.p_value == exact.p_value
+}
+
+// 50 are expected, with a standard deviation of 7.
+test "groups that don't differ are called significant at 10% about a tenth of the time" {
+  var alarms = 0
+  for trial in 0..500 {
+    var stream = Stream.new(1).child("{trial}")
+    noise = List.filled_by(20, _ => F64(stream.below(1_000_000)))
+    outcome =
+      resample.two_sample_test(stream, noise[..8], noise[8..], mean_difference, permutations: 39)
+    if outcome.p_value <= 0.1 { alarms += 1 }
+  }
+
+  expect 30 <= alarms <= 70
+}
+
+test "a test that would mean nothing is refused" {
+  stream = Stream.new(1)
+  expect resample.permutation_test(stream, control[..0], trend) fails :empty_dataset
+  expect resample.two_sample_test(
+    stream,
+    treated[..0],
+    control,
+    mean_difference,
+  ) fails :empty_dataset
+  expect resample.two_sample_test(
+    stream,
+    treated,
+    control[..0],
+    mean_difference,
+  ) fails :empty_dataset
+  expect resample.permutation_test(stream, [F64.nan()], trend) fails :nan_for_dataset
+  expect resample.permutation_test(stream, control, rows => if rows == control {
+    0.0
+  } else {
+    F64.nan()
+  }) fails :nan_for_replicate(0)
+}
