@@ -42,6 +42,13 @@ pub Problem is Shown {
   }
 }
 
+// Seeds a new stream from the system. This is the package's only source of entropy.
+pub restricted fn from_entropy() -> Stream uses Random.bytes {
+  weakens "Each run gives different results, which can't be repeated unless their seed path is kept."
+
+  Stream.new(Random.bytes(8).load_le64(0))
+}
+
 // To get the same values again, repeat the call with `Stream.at(path)` and this replicate.
 pub data Resample<T> { values: List<T>, path: SeedPath, replicate: Size }
 
