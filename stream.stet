@@ -37,6 +37,7 @@ pub fn Stream.next(edit self) -> u64 uses nothing {
 // Draws a number from 0 to bound - 1, each equally likely.
 pub fn Stream.below(edit self, bound: Bound) -> Int uses nothing {
   claim 0 <= result < bound
+  claim last Generator.below(bound: bound) returned drawn and drawn == result
   claim @path == old @path
 
   @generator.below(bound)
