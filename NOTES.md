@@ -15,3 +15,11 @@ Changing any of these answers would change results that have already been handed
 5. A shuffle has exactly my values, each as many times as I gave it.
 6. A p-value is never below 1 / (permutations + 1), or above 1.
 7. Nothing is seeded from system entropy without the one marked call, and a course can ban that call.
+
+## Other rules
+- A seed is a whole number from 0 to 2^64 − 1.
+- Any text is a child's name, even an empty one. Names are compared byte for byte, so "Ann" and "ann" are different children.
+- A seed path is only read exactly as it's printed. Stray whitespace, a leading zero or an unescaped letter such as ë is refused.
+- A bootstrap or a shuffle of an empty dataset is empty, and isn't a failure.
+- An infinite statistic is ranked like any other, so an interval's end can be infinite.
+- The first replicate whose statistic is NaN stops the analysis, and the failure gives its number.
