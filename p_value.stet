@@ -31,12 +31,17 @@ pub fn of(
 
 // Adding the same numbers in another order can round differently, and a tie that's lost that way
 // makes the p-value too small. The observed statistic can't set the scale alone, since it may be
-// nothing but rounding error around zero, so the median size of the others is used if it's larger.
+// nothing but rounding error around zero.
 fn tie_margin(observed: F64, shuffled: [F64], tolerance: TieTolerance) -> F64 {
-  if not observed.is_finite() { return 0.0 }
+  if observed.is_finite() { tolerance * max(observed.abs(), usual_size(shuffled)) } else { 0.0 }
+}
 
-  var sizes = shuffled.filter_map(value => if value.is_finite() { value.abs() } else { none })
+// The median is rounding error too if most shuffles tie at zero, so the largest size also counts.
+// It only counts up to 1, because a ratio whose divisor should be zero can be 1e15 or more, and
+// would make every other statistic a tie.
+fn usual_size(statistics: [F64]) -> F64 {
+  var sizes = statistics.filter_map(value => if value.is_finite() { value.abs() } else { none })
   sizes.sort()
-  scale = if sizes.is_empty() { observed.abs() } else { max(observed.abs(), sizes[sizes.size / 2]) }
-  tolerance * scale
+  largest = sizes.last() else return 0.0
+  max(sizes[sizes.size / 2], min(largest, 1.0))
 }

@@ -16,6 +16,8 @@ test "statistics that differ only by rounding are tied" {
 
 test "rounding error around zero is a tie too" {
   expect of(0.1 + 0.2 - 0.3, [0.0, -1.0, 1.0], :greater, 1e-9) == 0.75
+  expect of(0.1 + 0.2 - 0.3, [0.0, 0.0, -1.0], :greater, 1e-9) == 0.75
+  expect of(1e-6, [0.0, -1e9, 1e9], :greater, 1e-9) == 0.75
 }
 
 test "tiny statistics and huge outliers don't make false ties" {

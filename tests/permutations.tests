@@ -65,6 +65,12 @@ test "rounding doesn't change a p-value" (
   expect rounded.p_value == exact.p_value
 }
 
+test "ties survive rounding when most shuffles have a difference of zero" {
+  group = [98.3, 98.3, 98.3, 98.0]
+  outcome = resample.two_sample_test(Stream.new(0), group, group, mean_difference, :less, 50)
+  expect outcome.p_value == 40.0 / 51.0
+}
+
 // 50 are expected, with a standard deviation of 7.
 test "groups that don't differ are called significant at 10% about a tenth of the time" {
   var alarms = 0
