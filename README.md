@@ -50,7 +50,7 @@ demo/main.stet is a program like this one.
 - Intervals and tests also return the `observed` statistic, and the `distribution` of every replicate's, for a histogram.
 - An interval runs from the k-th smallest statistic to the k-th largest, where k is (replicates + 1) × (1 − level) / 2, rounded down. A level has up to six decimal places.
 - The tests' options are `alternative: :two_sided` (or `:greater` or `:less`), `permutations: 9999` and `tie_tolerance: 1e-9`. A one-sided p-value is (1 + the shuffles that are at least as extreme) / (permutations + 1). A two-sided one is twice the smaller of those, and at most 1.
-- So that rounding can't break a tie, a shuffle's statistic ties with the observed one if they differ by at most `tie_tolerance` times a scale. That's the greatest of the observed one's size, the shuffled ones' median size, and their largest size capped at 1. Pass 0.0 to compare exactly, or a larger tolerance if your statistic loses more than six digits to rounding.
+- So that rounding can't break a tie, a shuffle's statistic ties with the observed one if they differ by at most `tie_tolerance` times a scale. That's the greatest of the observed one's size, the shuffled ones' median size, and their largest size capped at 1. Only finite statistics have a size, and the median of an even number is the greater of the middle two. Pass 0.0 to compare exactly, or a larger tolerance if your statistic loses more than six digits to rounding.
 - Intervals and tests fail with a `Problem` if the dataset or a group is empty, if a statistic is NaN, or if there are too few replicates for the level.
 
 ## Entropy, and banning it
