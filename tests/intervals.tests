@@ -1,4 +1,4 @@
-import resample { Problem, Stream }
+import resample { Level, Problem, Stream }
 import ./helpers { mean }
 
 const waits = [12.0, 15.5, 9.0, 21.0, 14.0, 11.5, 30.0, 13.0]
@@ -8,6 +8,21 @@ test "an interval is the same in every release" {
   interval = resample.bootstrap_interval(Stream.new(2027).child("ann"), waits, mean)
   expect (interval.observed, interval.low, interval.high) == (15.75, 11.9375, 20.5625)
   expect "{interval.path}" == "2027/ann" and interval.level == 0.95
+}
+
+test "an interval is at 95% with 9,999 replicates by default" {
+  stream = Stream.new(2027)
+  expect resample.bootstrap_interval(stream, waits, mean)
+    == resample.bootstrap_interval(stream, waits, mean, 0.95, 9999)
+}
+
+test "an interval uses and reports the level that it was given" {
+  cases: [(Level, Int)] = [(0.5, 50), (0.9, 10), (0.99, 1)]
+  (level, rank) = each(cases)
+  interval = resample.bootstrap_interval(Stream.new(1), waits, mean, level, 199)
+  ordered = interval.distribution.sorted()
+  expect (interval.low, interval.high) == (ordered[rank - 1], ordered[199 - rank])
+  expect interval.level == level
 }
 
 test "an interval's path reproduces it" (seed: u64, name: Text) {

@@ -1,4 +1,4 @@
-import resample { Alternative, Stream }
+import resample { Alternative, Stream, TieTolerance }
 import ./helpers { mean }
 
 const treated = [24.0, 31.0, 28.0, 35.0, 27.0]
@@ -17,6 +17,58 @@ test "a p-value is the same in every release" {
   expect resample.two_sample_test(ann, treated, control, mean_difference, :greater).p_value
     == 0.0249
   expect resample.two_sample_test(ann, treated, control, mean_difference, :less).p_value == 0.983
+}
+
+test "both tests are two-sided with 9,999 shuffles by default" {
+  stream = Stream.new(2027)
+  expect resample.permutation_test(stream, control, trend)
+    == resample.permutation_test(stream, control, trend, :two_sided, 9999)
+  expect resample.two_sample_test(stream, treated, control, mean_difference)
+    == resample.two_sample_test(stream, treated, control, mean_difference, :two_sided, 9999)
+}
+
+test "both tests report the alternative that they were given" {
+  stream = Stream.new(1)
+  alternative = each(Alternative.all)
+  general = resample.permutation_test(stream, control, trend, alternative, 5)
+  grouped = resample.two_sample_test(stream, treated, control, mean_difference, alternative, 5)
+  expect general.alternative == alternative and grouped.alternative == alternative
+}
+
+// Runs both tests on the rows 1 and 1 - gap, with the first row as the statistic. The scale of a
+// tie is then 1, and the p-value is 1 only if the two rows tie.
+fn ties_at(gap: F64, tolerance: TieTolerance) -> (Bool, Bool) {
+  stream = Stream.new(1)
+  pair = [1.0, 1.0 - gap]
+  general = resample.permutation_test(stream, pair, rows => rows[0], :greater, 20, tolerance)
+  grouped =
+    resample.two_sample_test(stream, pair[..1], pair[1..], (a, _) => a[0], :greater, 20, tolerance)
+  (general.p_value == 1.0, grouped.p_value == 1.0)
+}
+
+fn ties_by_default_at(gap: F64) -> (Bool, Bool) {
+  stream = Stream.new(1)
+  pair = [1.0, 1.0 - gap]
+  general = resample.permutation_test(stream, pair, rows => rows[0], :greater, 20)
+  grouped = resample.two_sample_test(stream, pair[..1], pair[1..], (a, _) => a[0], :greater, 20)
+  (general.p_value == 1.0, grouped.p_value == 1.0)
+}
+
+test "both tests have a tie tolerance of 1e-9 by default" {
+  expect resample.default_tie_tolerance == 1e-9
+  expect ties_by_default_at(0.9999e-9) == (true, true)
+  expect ties_by_default_at(1.0001e-9) == (false, false)
+}
+
+test "both tests use a caller's tolerance, whether it's smaller or larger than the default" {
+  tolerance = each(1e-12, 1e-5, 0.9)
+  expect ties_at(0.999 * tolerance, tolerance) == (true, true)
+  expect ties_at(1.001 * tolerance, tolerance) == (false, false)
+}
+
+test "both tests compare exactly with a tolerance of 0" {
+  expect ties_at(0.0, 0.0) == (true, true)
+  expect ties_at(F64.epsilon() / 2.0, 0.0) == (false, false)  // The float just below 1.
 }
 
 test "a test's path reproduces it" (seed: u64, name: Text, alternative: Alternative) {
