@@ -21,5 +21,5 @@ Changing any of these answers would change results that have already been handed
 - Any text is a child's name, even an empty one. Names are compared byte for byte, so "Ann" and "ann" are different children.
 - A seed path is only read exactly as it's printed. Stray whitespace, a leading zero or an unescaped letter such as ë is refused.
 - A bootstrap or a shuffle of an empty dataset is empty, and isn't a failure.
-- An infinite statistic is ranked like any other, so an interval's end can be infinite.
+- An infinite statistic is ranked like any other, so an interval's end can be infinite. It only ties with an equal one, whatever the tolerance.
 - The first replicate whose statistic is NaN stops the analysis, and the failure gives its number.

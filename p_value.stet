@@ -16,9 +16,9 @@ pub fn of(
 ) -> F64 {
   claim 1.0 / F64(shuffled.size + 1) <= result <= 1.0
 
-  margin = tie_margin(observed, shuffled, tolerance)
-  at_least = 1 + shuffled.count(value => value >= observed - margin)
-  at_most = 1 + shuffled.count(value => value <= observed + margin)
+  (lowest, highest) = tied_range(observed, shuffled, tolerance)
+  at_least = 1 + shuffled.count(value => value >= lowest)
+  at_most = 1 + shuffled.count(value => value <= highest)
   orders = shuffled.size + 1
   extreme = match alternative {
     :greater => at_least
@@ -29,11 +29,19 @@ pub fn of(
   F64(extreme) / F64(orders)
 }
 
+// Returns the least and the greatest statistic that tie with the observed one. A finite one's range
+// stops at the largest float, since it could otherwise overflow and take in infinity.
+fn tied_range(observed: F64, shuffled: [F64], tolerance: TieTolerance) -> (F64, F64) {
+  if not observed.is_finite() { return (observed, observed) }
+  margin = tie_margin(observed, shuffled, tolerance)
+  (max(observed - margin, -F64.max_value()), min(observed + margin, F64.max_value()))
+}
+
 // Adding the same numbers in another order can round differently, and a tie that's lost that way
 // makes the p-value too small. The observed statistic can't set the scale alone, since it may be
 // nothing but rounding error around zero.
 fn tie_margin(observed: F64, shuffled: [F64], tolerance: TieTolerance) -> F64 {
-  if observed.is_finite() { tolerance * max(observed.abs(), usual_size(shuffled)) } else { 0.0 }
+  tolerance * max(observed.abs(), usual_size(shuffled))
 }
 
 // The median is rounding error too if most shuffles tie at zero, so the largest size also counts.

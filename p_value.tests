@@ -102,6 +102,11 @@ test "infinite statistics are ranked like any others" {
   expect of(2.0, [-infinity], :greater, 1e-9) == 0.5
 }
 
+test "a margin that reaches past the largest float doesn't take in infinity" {
+  expect of(F64.max_value(), [infinity, 1.0, 1.0], :less, 1e-9) == 0.75
+  expect of(-1e308, [-infinity, -F64.max_value(), 1.0], :greater, 0.9) == 0.75
+}
+
 test "a statistic that shuffling never changes is no evidence" (
   value: F64,
   tolerance: TieTolerance,
