@@ -109,7 +109,7 @@ pub fn bootstrap_interval<T: Copy, E>(
   replicates: Count = 9999,
 ) -> Interval fails Problem | E uses nothing {
   claim if succeeds {
-    result.path == stream.path and result.distribution.size == replicates
+    result.path == stream.path and result.level == level and result.distribution.size == replicates
   }
 
   claim if succeeds {
@@ -151,6 +151,11 @@ pub fn permutation_test<T: Copy, E>(
   }
 
   claim if succeeds { 1.0 / F64(permutations + 1) <= result.p_value <= 1.0 }
+  claim if succeeds {
+    result.alternative == alternative
+      and result.p_value
+        == p_value.by_the_rule(result.observed, result.distribution, alternative, tie_tolerance)
+  }
 
   observed = observe(dataset, statistic)
   distribution = distribution_of(permutations, n => statistic(shuffle(stream, dataset, n).values))
@@ -174,6 +179,11 @@ pub fn two_sample_test<T: Copy, E>(
   }
 
   claim if succeeds { 1.0 / F64(permutations + 1) <= result.p_value <= 1.0 }
+  claim if succeeds {
+    result.alternative == alternative
+      and result.p_value
+        == p_value.by_the_rule(result.observed, result.distribution, alternative, tie_tolerance)
+  }
 
   if first.is_empty() or second.is_empty() { fail Problem.empty_dataset }
   permutation_test(
