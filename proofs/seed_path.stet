@@ -1,0 +1,50 @@
+// A path's text names that path and no other.
+
+part of seed_path
+
+pub proof fn a_path_reads_back(path: SeedPath) { claim SeedPath.read(path.text()) == some(path) }
+
+// Two paths with one text would have the same draws.
+pub proof fn different_paths_have_different_texts(one: SeedPath, other: SeedPath) {
+  require one != other
+
+  claim one.text() != other.text()
+
+  its_parts_are_its_seed_and_names(one)
+  its_parts_are_its_seed_and_names(other)
+  decimal_back(one.seed)
+  decimal_back(other.seed)
+}
+
+spec fn are_parts_of(parts: [[u8]], path: SeedPath) -> Bool {
+  parts.size == path.names.size + 1
+    and parts[0] == decimal(path.seed)
+    and every i, name in path.names { parts[i + 1].percent_decoded(false) == some(name.bytes) }
+}
+
+proof fn its_parts_are_its_seed_and_names(path: SeedPath) {
+  claim are_parts_of(written(path.seed, path.names).parts('/'), path)
+
+  splits_at_its_slashes(path.seed, path.names)
+  prove every name in path.names {
+    name.bytes.url_coded().percent_decoded(false) == some(name.bytes)
+  } by {
+    decodes_back(name.bytes)
+  }
+}
+
+// An encoded name has no slash, so the only slashes are those between the parts.
+proof fn splits_at_its_slashes(seed: u64, names: [Text]) {
+  claim written(seed, names).parts('/')
+    == [decimal(seed)] + names.map(name => name.bytes.url_coded())
+
+  if names.last() is some(last) {
+    splits_at_its_slashes(seed, names[..names.size - 1])
+    url_coded_plain(last.bytes)
+    parts_join(written(seed, names[..names.size - 1]), '/', last.bytes.url_coded())
+  } else {
+    parts_one(decimal(seed), '/')
+  }
+}
+
+proof fn decodes_back(name: [u8]) { claim name.url_coded().percent_decoded(false) == some(name) }
