@@ -118,6 +118,12 @@ pub fn bootstrap_interval<T: Copy, E>(
       and percentile.is_tight(result.low, result.high, result.distribution, level)
   }
 
+  claim if succeeds {
+    identical(result.observed, statistic(dataset)) and every n, value in result.distribution {
+      identical(value, statistic(bootstrap(stream, dataset, n).values))
+    }
+  }
+
   needed = percentile.estimates_needed(level)
   if replicates < needed { fail Problem.too_few_replicates(needed) }
 
@@ -157,6 +163,12 @@ pub fn permutation_test<T: Copy, E>(
         == p_value.by_the_rule(result.observed, result.distribution, alternative, tie_tolerance)
   }
 
+  claim if succeeds {
+    identical(result.observed, statistic(dataset)) and every n, value in result.distribution {
+      identical(value, statistic(shuffle(stream, dataset, n).values))
+    }
+  }
+
   observed = observe(dataset, statistic)
   distribution = distribution_of(permutations, n => statistic(shuffle(stream, dataset, n).values))
   p = p_value.of(observed, distribution, alternative, tie_tolerance)
@@ -185,6 +197,13 @@ pub fn two_sample_test<T: Copy, E>(
         == p_value.by_the_rule(result.observed, result.distribution, alternative, tie_tolerance)
   }
 
+  claim if succeeds {
+    identical(result.observed, statistic(first, second)) and every n, value in result.distribution {
+      rows = shuffle(stream, first + second, n).values
+      identical(value, statistic(rows[..first.size], rows[first.size..]))
+    }
+  }
+
   if first.is_empty() or second.is_empty() { fail Problem.empty_dataset }
   permutation_test(
     stream,
@@ -208,6 +227,10 @@ fn distribution_of<E>(count: Count, statistic_of: readonly fn(Size) -> F64 fails
     fails Problem | E {
   claim if succeeds {
     result.size == count and every value in result { not value.is_nan() }
+  }
+
+  claim if succeeds {
+    every n, value in result { identical(value, statistic_of(n)) }
   }
 
   var distribution = List<F64>()
