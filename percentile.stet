@@ -9,7 +9,16 @@ const whole = 1_000_000  // The units of a Fraction in 1.
 
 // Returns the fewest estimates that can give an interval at this level. With fewer, even the
 // smallest and the largest of them would be too close together.
-pub fn estimates_needed(level: Level) -> Int { (2 * whole).ceil_div(whole - level.units) - 1 }
+pub fn estimates_needed(level: Level) -> Int {
+  claim is_enough(result, level) and not is_enough(result - 1, level)
+
+  (2 * whole).ceil_div(whole - level.units) - 1
+}
+
+// There are enough estimates once (count + 1) * (1 - level) / 2 reaches 1.
+pub spec fn is_enough(count: Int, level: Level) -> Bool {
+  (count + 1) * (whole - level.units) >= 2 * whole
+}
 
 // Returns k, where the interval runs from the k-th smallest estimate to the k-th largest.
 fn end_rank(count: Size, level: Level) -> Int {

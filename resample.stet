@@ -108,6 +108,15 @@ pub fn bootstrap_interval<T: Copy, E>(
   level: Level = 0.95,
   replicates: Count = 9999,
 ) -> Interval fails Problem | E uses nothing {
+  claim succeeds
+    == (not dataset.is_empty()
+      and percentile.is_enough(replicates, level)
+      and statistic(dataset) returns own
+      and not own.is_nan()
+      and every n in 0..replicates {
+        statistic(bootstrap(stream, dataset, n).values) returns value and not value.is_nan()
+      })
+
   claim if succeeds {
     result.path == stream.path and result.level == level and result.distribution.size == replicates
   }
@@ -152,6 +161,14 @@ pub fn permutation_test<T: Copy, E>(
   permutations: Count = 9999,
   tie_tolerance: TieTolerance = default_tie_tolerance,
 ) -> PermutationTest fails Problem | E uses nothing {
+  claim succeeds
+    == (not dataset.is_empty()
+      and statistic(dataset) returns own
+      and not own.is_nan()
+      and every n in 0..permutations {
+        statistic(shuffle(stream, dataset, n).values) returns value and not value.is_nan()
+      })
+
   claim if succeeds {
     result.path == stream.path and result.distribution.size == permutations
   }
@@ -186,6 +203,16 @@ pub fn two_sample_test<T: Copy, E>(
   permutations: Count = 9999,
   tie_tolerance: TieTolerance = default_tie_tolerance,
 ) -> PermutationTest fails Problem | E uses nothing {
+  claim succeeds
+    == (not first.is_empty()
+      and not second.is_empty()
+      and statistic(first, second) returns own
+      and not own.is_nan()
+      and every n in 0..permutations {
+        rows = shuffle(stream, first + second, n).values
+        statistic(rows[..first.size], rows[first.size..]) returns value and not value.is_nan()
+      })
+
   claim if succeeds {
     result.path == stream.path and result.distribution.size == permutations
   }
@@ -225,6 +252,7 @@ fn observe<T: Copy, E>(dataset: [T], statistic: readonly fn([T]) -> F64 fails E)
 
 fn distribution_of<E>(count: Count, statistic_of: readonly fn(Size) -> F64 fails E) -> List<F64>
     fails Problem | E {
+  claim succeeds == every n in 0..count { statistic_of(n) returns value and not value.is_nan() }
   claim if succeeds {
     result.size == count and every value in result { not value.is_nan() }
   }
