@@ -93,6 +93,60 @@ fn from_printed(path: SeedPath) -> Stream {
   Stream.at(read_back else panic("a printed path reads back"))
 }
 
+// A longer run begins with the statistics of a shorter one.
+pub proof fn more_replicates_shift_none(
+  stream: Stream,
+  dataset: [F64],
+  statistic: readonly fn([F64]) -> F64,
+  level: Level,
+  fewer: Count,
+  more: Count,
+) {
+  require fewer <= more
+
+  claim if resample.bootstrap_interval(stream, dataset, statistic, level, fewer) returns short
+      and resample.bootstrap_interval(stream, dataset, statistic, level, more) returns long {
+    identical(long.distribution[..fewer], short.distribution[..])
+  }
+}
+
+pub proof fn more_shuffles_shift_none(
+  stream: Stream,
+  dataset: [F64],
+  statistic: readonly fn([F64]) -> F64,
+  alternative: Alternative,
+  fewer: Count,
+  more: Count,
+) {
+  require fewer <= more
+
+  claim if resample.permutation_test(stream, dataset, statistic, alternative, fewer) returns short
+      and resample.permutation_test(stream, dataset, statistic, alternative, more) returns long {
+    identical(long.distribution[..fewer], short.distribution[..])
+  }
+}
+
+pub proof fn more_shuffles_of_two_groups_shift_none(
+  stream: Stream,
+  first: [F64],
+  second: [F64],
+  statistic: readonly fn([F64], [F64]) -> F64,
+  alternative: Alternative,
+  fewer: Count,
+  more: Count,
+) {
+  require fewer <= more
+
+  claim if resample.two_sample_test(
+    stream, first, second, statistic, alternative, fewer,
+  ) returns short
+      and resample.two_sample_test(
+        stream, first, second, statistic, alternative, more,
+      ) returns long {
+    identical(long.distribution[..fewer], short.distribution[..])
+  }
+}
+
 pub fn resample_text(stream: Stream, dataset: [Text], replicate: Size) {
   _ = resample.bootstrap(stream, dataset, replicate)
   _ = resample.shuffle(stream, dataset, replicate)
