@@ -59,6 +59,11 @@ pub fn bootstrap_indices(stream: Stream, size: Size, replicate: Size) -> Resampl
   claim every index in result.values { 0 <= index < size }
   claim result.path == stream.path and result.replicate == replicate
 
+  // Each index is a draw of its own among all the rows, so none is favored.
+  claim before Stream.below(_, bound) { bound == size }
+  claim Stream.below.calls.size == size
+  claim every i, call in Stream.below.calls { call.result == some(result.values[i]) }
+
   var draws = stream.child("bootstrap-{replicate}"), indices = List<Int>()
   indices.reserve(size)
   for _ in 0..size { indices.push(draws.below(size)) }
@@ -71,6 +76,10 @@ pub fn bootstrap<T: Copy>(stream: Stream, dataset: [T], replicate: Size) -> Resa
   claim result.values.size == dataset.size
   claim every value in result.values {
     any row in dataset { identical(row, value) }
+  }
+
+  claim every i, index in bootstrap_indices(stream, dataset.size, replicate).values {
+    identical(result.values[i], dataset[index])
   }
 
   claim result.path == stream.path and result.replicate == replicate

@@ -29,6 +29,7 @@ pub fn Stream.child(self, name: Str) -> Stream uses nothing {
 
 // Draws 64 random bits.
 pub fn Stream.next(edit self) -> u64 uses nothing {
+  claim last Generator.next returned raw and raw == result
   claim @path == old @path
 
   @generator.next()

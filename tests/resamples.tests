@@ -11,6 +11,39 @@ test "resamples are the same in every release" {
   expect resample.shuffle(ann, rows, 1).values == [7, 2, 4, 3, 0, 5, 1, 6]
 }
 
+// The fixed values only cover a few rows and the first replicates, so these follow README.md's
+// recipe for many more.
+fn plain_bootstrap(stream: Stream, size: Size, replicate: Size) -> List<Int> {
+  var draws = stream.child("bootstrap-{replicate}")
+  List.filled_by(size, _ => draws.below(size))
+}
+
+fn plain_shuffle(stream: Stream, size: Size, replicate: Size) -> List<Int> {
+  var draws = stream.child("permutation-{replicate}")
+  var order = List.filled_by(size, i => i), i = size - 1
+  while i >= 1 {
+    order.swap(i, draws.below(i + 1))
+    i -= 1
+  }
+
+  order
+}
+
+fn follows_the_recipe(stream: Stream, size: Size, replicate: Size) -> Bool {
+  dataset = List.filled_by(size, i => i)
+  resample.bootstrap(stream, dataset, replicate).values == plain_bootstrap(stream, size, replicate)
+    and resample.shuffle(stream, dataset, replicate).values
+      == plain_shuffle(stream, size, replicate)
+}
+
+test "resamples follow the published recipe" (seed: u64, size: u8, replicate: Size) {
+  expect follows_the_recipe(Stream.new(seed), size, replicate)
+}
+
+test "a late resample of a large dataset follows it too" {
+  expect follows_the_recipe(Stream.new(2027), 70_000, 5_000_000_000)
+}
+
 test "a resample's path reproduces it" (seed: u64, name: Text, dataset: List<u8>, replicate: Size) {
   var stream = Stream.new(seed).child(name)
   _ = stream.next()
