@@ -55,15 +55,19 @@ demo/main.stet is a program like this one.
 
 ## Entropy, and banning it
 
-`resample.from_entropy()` takes a seed from the system, and its results have seed paths like any others. It only builds if the package's entry in your package.stet has the grant `may use Random.bytes`. A course bans it, grant or no grant, by building submissions with these lines in its own package.stet:
+`resample.from_entropy()` takes a seed from the system, and its results have seed paths like any others. It only builds if the package's entry in your package.stet has the grant `may use Random.bytes`. A course bans it, grant or no grant, by building submissions with these three lines in the `limits` block of its own package.stet:
 
 ```
 limits
   nobody may use stats/resample.from_entropy
   only deps/stats.resample may use Random
+  nobody may use keys
 ```
 
-The last line keeps a submission from drawing entropy itself, for a seed or inside a statistic. The package can't stop one from reading the clock or other input, so limit those too if you need to, as with `nobody may use Clock`.
+- **A program can only have one `limits` block.** If package.stet has none, add the block as it's shown. If it has one already, as a new tool has `limits src/main.stet`, put the three lines inside that one.
+- **A block with a path only bans the call in the programs at that path.** So that a second program can't make it, change `limits src/main.stet` to plain `limits`, or put the lines in each program's block.
+
+The last two lines keep a submission from drawing entropy itself, as random numbers or a random key. The package can't stop one from reading the clock or other input, so limit those too if you need to, as with `nobody may use Clock`.
 
 ## How draws are made
 

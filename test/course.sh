@@ -3,19 +3,21 @@
 set -e
 
 package=$PWD
-course=$(mktemp -d)
-trap 'rm -rf "$course"' EXIT
-cd "$course"
-mkdir src
+work=$(mktemp -d)
+trap 'rm -rf "$work"' EXIT
+mkdir -p "$work/course/src"
+cd "$work/course"
 cp "$package/package.stet" .
 
+program=src/main.stet
+
 submit() {
-  printf 'import stats/resample\n\nfn main() { Console.print("{%s}") }\n' "$1" > src/main.stet
+  printf 'import stats/resample\n\nfn main() { Console.print("{%s}") }\n' "$1" > "$program"
 }
 
 builds() {
   submit "$1"
-  stet build --dev -o submission
+  stet build "$program" --dev -o submission
 }
 
 is_refused() {
@@ -26,12 +28,18 @@ is_refused() {
   grep -F "$2" report || { cat report; exit 1; }
 }
 
+edit_package() {
+  sed "$1" package.stet > "$work/edited"
+  mv "$work/edited" package.stet
+}
+
 interval_of() {
   echo "resample.bootstrap_interval(resample.Stream.new(1), [1.0, 2.0], $1).low"
 }
 
 seeded=$(interval_of 'rows => rows[0]')
 entropy='resample.from_entropy().path'
+random_key='Keys.sign(Keys.random(), "seed") is :ok(_)'
 
 submit "$seeded"
 stet add "$package" stats/resample
@@ -48,13 +56,38 @@ first=$(./submission)
 second=$(./submission)
 [ "$first" != "$second" ]
 
-echo "The ban in README.md holds even with the grant."
-cat >> package.stet <<'END'
-limits
-  nobody may use stats/resample.from_entropy
-  only deps/stats.resample may use Random
-END
-is_refused "$entropy" 'uses stats/resample.from_entropy, which nobody may use'
-is_refused "$(interval_of 'rows => rows[Random.below(2)]')" 'uses Random, which only'
-builds "$seeded"
-[ "$(./submission)" = 1 ]
+# The ban's lines come from README.md, so that what a course copies is what's tested.
+sed -n '/^limits$/,/^```$/p' "$package/README.md" | grep '^  ' > "$work/ban"
+
+ban_holds() {
+  is_refused "$entropy" 'uses stats/resample.from_entropy, which nobody may use'
+  is_refused "$(interval_of 'rows => rows[Random.below(2)]')" 'uses Random, which only'
+  is_refused "$random_key" 'uses keys, which nobody may use'
+  builds "$seeded"
+  [ "$(./submission)" = 1 ]
+}
+
+echo "The ban holds even with the grant, as a new block."
+echo limits >> package.stet
+cat "$work/ban" >> package.stet
+ban_holds
+
+echo "It holds inside the block that a new tool starts with."
+stet new "$work/tool" tool
+cd "$work/tool"
+rm src/*
+submit "$seeded"
+stet add "$package" stats/resample
+echo '  may use Random.bytes' >> package.stet
+builds "$entropy"
+builds "$random_key"
+grep -x 'limits src/main.stet' package.stet
+edit_package "/^limits /r $work/ban"
+ban_holds
+
+echo "Without its path, that block covers a second program too."
+edit_package 's/^limits .*/limits/'
+ban_holds
+mkdir src/second
+program=src/second/main.stet
+ban_holds
