@@ -87,9 +87,8 @@ pub fn the_path_reproduces_a_two_sample_test(
 fn from_printed(path: SeedPath) -> Stream {
   claim result.path == path
 
-  printed = path.text()
-  read_back = SeedPath.read(printed)
-  prove read_back == some(path)
+  read_back = SeedPath.read(path.text())
+  prove read_back == some(path)  // So the panic can't hide a case from the claims above.
   Stream.at(read_back else panic("a printed path reads back"))
 }
 

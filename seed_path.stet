@@ -21,12 +21,7 @@ pub SeedPath is Shown, FromText {
     claim result == written(@seed, @names)
 
     var text = "{@seed}"
-    for at, name in @names {
-      invariant text == written(@seed, @names[..at])
-
-      text.add("/{name.percent_encode()}")
-    }
-
+    for name in @names { text.add("/{name.percent_encode()}") }
     text
   }
 

@@ -49,6 +49,7 @@ proof fn more_shuffles_give_no_less(
   claim from_counts(high, low, shuffles, alternative)
     <= from_counts(more_high, more_low, shuffles, alternative)
 
+  // There is a step for each alternative.
   shares_keep_order(1 + high, 1 + more_high, shuffles + 1)
   shares_keep_order(1 + low, 1 + more_low, shuffles + 1)
   shares_keep_order(

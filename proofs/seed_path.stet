@@ -11,9 +11,7 @@ pub proof fn different_paths_have_different_texts(one: SeedPath, other: SeedPath
   claim one.text() != other.text()
 
   its_parts_are_its_seed_and_names(one)
-  its_parts_are_its_seed_and_names(other)
-  decimal_back(one.seed)
-  decimal_back(other.seed)
+  its_parts_are_its_seed_and_names(other)  // So one text would give both the same seed and names.
 }
 
 spec fn are_parts_of(parts: [[u8]], path: SeedPath) -> Bool {
@@ -41,9 +39,6 @@ proof fn splits_at_its_slashes(seed: u64, names: [Text]) {
   if names.last() is some(last) {
     splits_at_its_slashes(seed, names[..names.size - 1])
     url_coded_plain(last.bytes)
-    parts_join(written(seed, names[..names.size - 1]), '/', last.bytes.url_coded())
-  } else {
-    parts_one(decimal(seed), '/')
   }
 }
 
