@@ -10,7 +10,7 @@ Changing any of these answers would change results that have already been handed
 ## Rules that must always hold
 1. The same seed and the same child names always give the same draws, in every release.
 2. Adding a student, a table or a replicate never shifts the draws of another.
-3. The seed path that comes with a result reproduces it.
+3. The seed path that comes with a result reproduces it, and different paths never have the same text.
 4. A bootstrap only picks rows of my dataset, and favors none of them.
 5. A shuffle has exactly my values, each as many times as I gave it.
 6. A p-value is never below 1 / (permutations + 1), or above 1.

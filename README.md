@@ -81,22 +81,41 @@ This is enough to repeat a result in another language.
 
 ## What's proved
 
+**Paths and repeating a result**
+- A path is printed as described above, and reads back from that text and from no other. Two different paths never have the same text.
 - A child stream depends only on its parent's path and its own name, so drawing from one stream never shifts its children or its siblings.
-- Every result carries its stream's path. A bootstrap's indices and a shuffle come out the same when they're repeated from that path.
-- Every bootstrap index is at least 0 and less than the dataset's size, and a bootstrap has that many rows, all from the dataset.
-- A bounded draw favors no index: each one comes from exactly as many of the 2^64 raw values, and the rest are rejected.
-- A shuffle has exactly its input's values, with the same counts.
-- Any p-value that's returned is at least 1 / (permutations + 1), and at most 1.
-- Any interval that's returned has its ends in order. At most (1 − level) / 2 of its `distribution` lies beyond each end, and at least k of the values lie at or beyond each.
+- Every result carries its stream's path, and a bootstrap or a shuffle comes out the same when it's repeated from that path.
+- If an interval or a test gives a result, repeating it from the printed path, with the same data and options, isn't refused and gives an identical one.
+- `observed` is the statistic of the dataset, and each value in a `distribution` is the statistic of that replicate's resample. More replicates or shuffles never shift the earlier ones.
 
-These are proved for rows of Int and F64, and those about resamples for Text too. The compiler checks that no call but `from_entropy` uses a port, unless your statistic does.
+**Resamples**
+- Every bootstrap index is at least 0 and less than the dataset's size. A bootstrap has that many rows, and they're the ones that its indices name.
+- Each of those indices is a bounded draw among all the rows. A bounded draw favors no index: each one comes from exactly as many of the 2^64 raw values, and the rest are rejected.
+- A shuffle has exactly its input's values, with the same counts.
+
+**Intervals and p-values**
+- A p-value is exactly what the formula and the rule for ties above give for its `distribution`, with the caller's alternative and tolerance. The edges of a tie are rounded as floats are. It's at least 1 / (permutations + 1), and at most 1.
+- A tolerance never makes a p-value smaller than comparing exactly would, and 0.0 does compare exactly.
+- An interval has its ends in order. At most (1 − level) / 2 of its `distribution` lies beyond each end, and at least k of the values lie at or beyond each.
+- A result reports the level or the alternative that it was given.
+- A call fails if the dataset or a group is empty, a statistic fails or is NaN, or there are too few replicates for the level, and never otherwise.
+
+The compiler also checks that no call but `from_entropy` uses a port, unless your statistic does.
+
+### Where the proofs stop
+- They're about calls that return. That rejection ever ends isn't proved, though more than half of all raw values are accepted.
+- They take a statistic to give the same answer for the same rows. One that reads the clock or draws random numbers may not repeat.
+- They're proved for rows of F64. Those about a single call are also proved for Int, and those about a single resample for Text too. Other types of row run the same code.
+- They compare calls within one release, and say nothing of how random SHA-256 and xoshiro256\*\* are.
 
 ## What's only tested
 
-- That draws, resamples, an interval and p-values equal fixed values from a separate implementation in Python. This is what keeps them the same from one release to the next.
-- That a path reads back from its text, that similar paths give different draws, and that an interval's or a test's path reproduces it.
-- That each value in a `distribution` is the statistic of its replicate, and that more replicates don't shift it.
-- That resamples are evenly spread, that intervals cover and tests reject about as often as they should, and how a p-value counts extreme shuffles and ties.
-- That a `Problem` is reported when it should be, and that the ban stops a build.
+- That draws, resamples, an interval and p-values equal fixed values from a separate implementation in Python, and that resamples of up to 70,000 rows follow the recipe above. This is what keeps them the same from one release to the next.
+- The defaults of every option.
+- That similar paths give different draws.
+- That resamples are evenly spread, that every order of a shuffle is equally likely, and that intervals cover and tests reject about as often as they should.
+- That the default tolerance keeps the ties that rounding would split, on typical data. No tolerance suits every statistic.
+- Which `Problem` is reported, and that a statistic's own failure reaches the caller.
+- That `from_entropy` records its whole seed, and that the ban's lines, as they're printed above, stop a build. That's tried in a new block, in a new tool's block and with a second program.
 
-That rejection ever ends isn't proved, though more than half of all raw values are accepted. The ranges of a level, a count, a bound and a tolerance are checked at run time where the compiler can't see them, so convert a number from outside first, as with `resample.Count.of(n)`.
+The ranges of a level, a count, a bound and a tolerance are checked at run time where the compiler can't see them, so convert a number from outside first, as with `resample.Count.of(n)`.
