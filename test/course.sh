@@ -91,3 +91,13 @@ ban_holds
 mkdir src/second
 program=src/second/main.stet
 ban_holds
+
+cd "$work/course"
+program=src/main.stet
+fine_clock='resample.Stream.new(u64(FineClock.nanos())).path'
+builds "$fine_clock"
+
+echo "With README's advice on other input, a submission can't seed itself from a clock."
+sed -n 's/.*as with `\(nobody[^`]*\)`.*/  \1/p' "$package/README.md" >> package.stet
+builds "$seeded"
+is_refused "$fine_clock" 'FineClock'
