@@ -10,9 +10,10 @@ cd "$work/course"
 cp "$package/package.stet" .
 
 program=src/main.stet
+imports='import stats/resample'
 
 submit() {
-  printf 'import stats/resample\n\nfn main() { Console.print("{%s}") }\n' "$1" > "$program"
+  printf '%s\n\nfn main() { Console.print("{%s}") }\n' "$imports" "$1" > "$program"
 }
 
 builds() {
@@ -94,10 +95,25 @@ ban_holds
 
 cd "$work/course"
 program=src/main.stet
-fine_clock='resample.Stream.new(u64(FineClock.nanos())).path'
-builds "$fine_clock"
+imports='import io
+import stats/resample
+import unix { Process }'
 
-echo "With README's advice on other input, a submission can't seed itself from a clock."
+# Runs a command on each way to make one run differ from the next, with its name in a refusal.
+each_input() {
+  "$1" 'resample.Stream.new(u64(FineClock.nanos())).path' 'FineClock'
+  "$1" "$(interval_of '_ => F64(Clock.now().ms())')" 'Clock'
+  "$1" 'Process.pid()' 'Process'
+  "$1" 'io.read("seed").size' 'files.read'
+  "$1" 'Env.args().size' 'settings'
+  "$1" 'Stdin.read(8) is :timed_out' 'Stdin'
+}
+
+echo "The ban alone leaves other input open."
+each_input builds
+
+echo "With README's advice on other input, a submission can print, and can read nothing."
 sed -n 's/.*as with `\(nobody[^`]*\)`.*/  \1/p' "$package/README.md" >> package.stet
 builds "$seeded"
-is_refused "$fine_clock" 'FineClock'
+[ "$(./submission)" = 1 ]
+each_input is_refused
