@@ -67,7 +67,15 @@ limits
 - **A program can only have one `limits` block.** If package.stet has none, add the block as it's shown. If it has one already, as a new tool has `limits src/main.stet`, put the three lines inside that one.
 - **A block with a path only bans the call in the programs at that path.** So that a second program can't make it, change `limits src/main.stet` to plain `limits`, or put the lines in each program's block.
 
-The last two lines keep a submission from drawing entropy itself, as random numbers or a random key. The package can't stop one from reading the clock or other input, so limit those too if you need to, as with `nobody may use Clock`.
+The last two lines keep a submission from drawing entropy itself, as random numbers or a random key. It could still seed itself from a clock, its process id or a file, and the system offers entropy as a file too. To rule out all input, have each submission be a src/submission.stet with a `pub fn run`, and build it with the course's own src/main.stet:
+
+```stet
+import ./submission
+
+fn main() uses Console, Log { submission.run() }
+```
+
+A submission then only builds if printing is all that it does outside itself. Give it its dataset as an argument of `run`.
 
 ## How draws are made
 
@@ -117,5 +125,6 @@ The compiler also checks that no call but `from_entropy` uses a port, unless you
 - That the default tolerance keeps the ties that rounding would split, on typical data. No tolerance suits every statistic.
 - Which `Problem` is reported, and that a statistic's own failure reaches the caller.
 - That `from_entropy` records its whole seed, and that the ban's lines, as they're printed above, stop a build. That's tried in a new block, in a new tool's block and with a second program.
+- That the course's own `main` refuses a submission that reads a clock, its process id, a file, its arguments or standard input.
 
 The ranges of a level, a count, a bound and a tolerance are checked at run time where the compiler can't see them, so convert a number from outside first, as with `resample.Count.of(n)`.

@@ -12,8 +12,14 @@ cp "$package/package.stet" .
 program=src/main.stet
 imports='import stats/resample'
 
+# Writes a submission that prints $1. It's the whole program, unless the course has its own main.
 submit() {
-  printf '%s\n\nfn main() { Console.print("{%s}") }\n' "$imports" "$1" > "$program"
+  if grep -qs 'submission.run' "$program"; then
+    file=src/submission.stet entry='pub fn run'
+  else
+    file=$program entry='fn main'
+  fi
+  printf '%s\n\n%s() { Console.print("{%s}") }\n' "$imports" "$entry" "$1" > "$file"
 }
 
 builds() {
@@ -112,8 +118,12 @@ each_input() {
 echo "The ban alone leaves other input open."
 each_input builds
 
-echo "With README's advice on other input, a submission can print, and can read nothing."
-sed -n 's/.*as with `\(nobody[^`]*\)`.*/  \1/p' "$package/README.md" >> package.stet
+is_unlisted() {
+  is_refused "$1" "\`main\` accesses \`$2\`"
+}
+
+echo "Under README's main, a submission can print, and can read nothing."
+sed -n '/^import \.\/submission$/,/^fn main/p' "$package/README.md" > "$program"
 builds "$seeded"
 [ "$(./submission)" = 1 ]
-each_input is_refused
+each_input is_unlisted
