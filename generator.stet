@@ -32,6 +32,11 @@ pub fn Generator.below(edit self, bound: Bound) -> Int {
   claim 0 <= result < bound
   claim last Generator.next returned raw and index_for(raw, bound) == some(result)
 
+  // The first raw value that's accepted is the answer. To pass over one would favor other indexes.
+  claim before Generator.next(_) {
+    every Generator.next returned raw { index_for(raw, bound) is none }
+  }
+
   loop {
     if index_for(@next(), bound) is some(index) { return index }
   }

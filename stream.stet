@@ -39,6 +39,7 @@ pub fn Stream.next(edit self) -> u64 uses nothing {
 pub fn Stream.below(edit self, bound: Bound) -> Int uses nothing {
   claim 0 <= result < bound
   claim last Generator.below(bound: bound) returned drawn and drawn == result
+  claim Generator.below.calls.size == 1  // A second try could favor some indexes.
   claim @path == old @path
 
   @generator.below(bound)
