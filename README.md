@@ -72,7 +72,7 @@ The last two lines keep a submission from drawing entropy itself, as random numb
 ```stet
 import ./submission
 
-fn main() uses Console, Log { submission.run() }
+fn main() uses Console, Log.line { submission.run() }
 ```
 
 A submission then only builds if printing is all that it does outside itself. Give it its dataset as an argument of `run`.
