@@ -104,7 +104,7 @@ This is enough to repeat a result in another language.
 **Intervals and p-values**
 - A p-value is exactly what the formula and the rule for ties above give for its `distribution`, with the caller's alternative and tolerance. The edges of a tie are rounded as floats are. It's at least 1 / (permutations + 1), and at most 1.
 - A tolerance never makes a p-value smaller than comparing exactly would, and 0.0 does compare exactly.
-- An interval has its ends in order. At most (1 − level) / 2 of its `distribution` lies beyond each end, and at least k of the values lie at or beyond each.
+- An interval's ends are in order, and are the k-th smallest and k-th largest values in its `distribution`. At most (1 − level) / 2 of the values lie beyond each end.
 - A result reports the level or the alternative that it was given.
 - A call fails if the dataset or a group is empty, a statistic fails or is NaN, or there are too few replicates for the level, and never otherwise.
 

@@ -34,7 +34,7 @@ pub fn ends(estimates: [F64], level: Level) -> (F64, F64) {
 
   claim result.0 <= result.1
   claim is_central(result.0, result.1, estimates, level)
-  claim is_tight(result.0, result.1, estimates, level)
+  claim is_at_rank(result.0, result.1, estimates, level)
 
   ordered = estimates.sorted()
   rank = end_rank(ordered.size, level)
@@ -50,10 +50,13 @@ pub spec fn is_central(low: F64, high: F64, estimates: [F64], level: Level) -> B
     and 2 * whole * estimates.count(estimate => estimate > high) <= allowed
 }
 
-// Each end has at least k estimates at or beyond it, so the interval isn't needlessly wide.
-pub spec fn is_tight(low: F64, high: F64, estimates: [F64], level: Level) -> Bool {
+// The ends are the k-th smallest estimate and the k-th largest: fewer than k lie beyond each, and
+// at least k lie at or beyond it.
+pub spec fn is_at_rank(low: F64, high: F64, estimates: [F64], level: Level) -> Bool {
   k = (estimates.size + 1) * (whole - level.units) / (2 * whole)
-  estimates.count(estimate => estimate <= low) >= k
+  estimates.count(estimate => estimate < low) < k
+    and estimates.count(estimate => estimate > high) < k
+    and estimates.count(estimate => estimate <= low) >= k
     and estimates.count(estimate => estimate >= high) >= k
 }
 

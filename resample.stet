@@ -133,7 +133,7 @@ pub fn bootstrap_interval<T: Copy, E>(
   claim if succeeds {
     result.low <= result.high
       and percentile.is_central(result.low, result.high, result.distribution, level)
-      and percentile.is_tight(result.low, result.high, result.distribution, level)
+      and percentile.is_at_rank(result.low, result.high, result.distribution, level)
   }
 
   claim if succeeds {
