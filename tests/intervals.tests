@@ -80,4 +80,11 @@ test "a statistic's own failure reaches the caller" {
   }) fails Singular {}
 }
 
+test "a statistic's failure on the dataset itself reaches the caller" {
+  expect resample.bootstrap_interval(Stream.new(1), waits, rows => {
+    if rows == waits { fail Singular {} }
+    rows[0]
+  }, replicates: 39) fails Singular {}
+}
+
 expect "{Problem.too_few_replicates(39)}" == "this confidence level needs at least 39 replicates"

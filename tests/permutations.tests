@@ -159,3 +159,28 @@ test "a test that would mean nothing is refused" {
     F64.nan()
   }) fails :nan_for_replicate(0)
 }
+
+data Singular {}
+
+fn singular_if(is_singular: Bool) -> F64 {
+  if is_singular { fail Singular {} }
+  0.0
+}
+
+test "a statistic's own failure reaches the caller, from the dataset or from a shuffle" {
+  stream = Stream.new(1)
+  on_dataset = each(true, false)
+  expect resample.permutation_test(
+    stream,
+    treated,
+    rows => singular_if((rows == treated) == on_dataset),
+    permutations: 3,
+  ) fails Singular {}
+  expect resample.two_sample_test(
+    stream,
+    treated,
+    control,
+    (a, _) => singular_if((a == treated) == on_dataset),
+    permutations: 3,
+  ) fails Singular {}
+}
