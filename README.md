@@ -50,7 +50,10 @@ demo/main.stet is a program like this one.
 - Intervals and tests also return the `observed` statistic, and the `distribution` of every replicate's, for a histogram.
 - An interval runs from the k-th smallest statistic to the k-th largest, where k is (replicates + 1) × (1 − level) / 2, rounded down. A level has up to six decimal places.
 - The tests' options are `alternative: :two_sided` (or `:greater` or `:less`), `permutations: 9999` and `tie_tolerance: 1e-9`. A one-sided p-value is (1 + the shuffles that are at least as extreme) / (permutations + 1). A two-sided one is twice the smaller of those, and at most 1.
-- So that rounding can't break a tie, a shuffle's statistic ties with the observed one if they differ by at most `tie_tolerance` times a scale. That's the greatest of the observed one's size, the shuffled ones' median size, and their largest size capped at 1. Only finite statistics have a size, and the median of an even number is the greater of the middle two. Pass 0.0 to compare exactly, or a larger tolerance if your statistic loses more than six digits to rounding.
+- So that ordinary rounding doesn't break a tie, a shuffle's statistic ties with the observed one if they differ by at most `tie_tolerance` times a scale. That's the greatest of the observed one's size, the shuffled ones' median size, and their largest size capped at 1. Only finite statistics have a size, and the median of an even number is the greater of the middle two. Pass 0.0 to compare exactly, or a larger tolerance if your statistic loses more than six digits to rounding.
+- **That rule can give a wrong p-value, with no warning,** in two cases:
+  - Statistics that differ by less than a billionth of the scale all tie, so the p-value is too large. That happens to a total of timestamps, or to a likelihood that spans many powers of ten. Subtract the offset, take the logarithm, or pass 0.0.
+  - A statistic that's zero on paper for every shuffle, such as a covariance with a constant column, is ranked by its rounding error, and can look highly significant. A larger tolerance doesn't help, so have the statistic round its own answer.
 - Intervals and tests fail with a `Problem` if the dataset or a group is empty, if a statistic is NaN, or if there are too few replicates for the level.
 
 ## Entropy, and banning it
@@ -113,7 +116,7 @@ The compiler also checks that no call but `from_entropy` uses a port, unless you
 ### Where the proofs stop
 - They're about calls that return. That rejection ever ends isn't proved, though more than half of all raw values are accepted.
 - They take a statistic to give the same answer for the same rows. One that reads the clock or draws random numbers may not repeat.
-- They're proved for rows of F64. Those about a single call are also proved for Int, and those about a single resample for Text too. Other types of row run the same code.
+- They're proved for rows of F64. Those about a single call are also proved for Int, and those about a single resample for Text too. Other types of row run the same code. A statistic that can fail is only covered for a single call on rows of Int.
 - They compare calls within one release, and say nothing of how random SHA-256 and xoshiro256\*\* are.
 
 ## What's only tested

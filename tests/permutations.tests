@@ -8,6 +8,12 @@ fn mean_difference(first: [F64], second: [F64]) -> F64 { mean(first) - mean(seco
 
 fn trend(values: [F64]) -> F64 { mean(List.filled_by(values.size, i => F64(i) * values[i])) }
 
+// This is 0 on paper, whatever the values and their order.
+fn covariance_with_constant(values: [F64]) -> F64 {
+  center = mean(values.sorted())
+  mean(values.map(value => 3.7 * (value - center)))
+}
+
 // These values come from a separate implementation in Python that uses exact fractions, and must
 // never change.
 test "a p-value is the same in every release" {
@@ -121,6 +127,42 @@ test "ties survive rounding when most shuffles have a difference of zero" {
   group = [98.3, 98.3, 98.3, 98.0]
   outcome = resample.two_sample_test(Stream.new(0), group, group, mean_difference, :less, 50)
   expect outcome.p_value == 40.0 / 51.0
+}
+
+// These two are README.md's cases where the default tolerance misleads, each with its remedy.
+test "totals of timestamps tie falsely, unless they're compared exactly or the offset is removed" {
+  stream = Stream.new(2027)
+  late = treated.map(value => value + 1.8e12)
+  early = control.map(value => value + 1.8e12)
+  expect resample.two_sample_test(stream, late, early, (a, _) => a.sum(), :greater).p_value == 1.0
+  expect resample.two_sample_test(
+    stream,
+    late,
+    early,
+    (a, _) => a.sum(),
+    :greater,
+    9999,
+    0.0,
+  ).p_value == 0.0241
+  expect resample.two_sample_test(stream, treated, control, (a, _) => a.sum(), :greater).p_value
+    == 0.0241
+}
+
+test "a statistic that's all rounding error looks significant, unless it rounds its own answer" {
+  stream = Stream.new(2027)
+  column = List.filled_by(20, i => F64(i) * 0.7)
+  expect resample.permutation_test(stream, column, covariance_with_constant).p_value == 0.0002
+  expect resample.permutation_test(
+    stream,
+    column,
+    covariance_with_constant,
+    tie_tolerance: 1e-3,
+  ).p_value == 0.0002
+  expect resample.permutation_test(
+    stream,
+    column,
+    rows => (covariance_with_constant(rows) * 1e9).round() / 1e9,
+  ).p_value == 1.0
 }
 
 // 50 are expected, with a standard deviation of 7.
