@@ -45,7 +45,7 @@ demo/main.stet is a program like this one.
 | `two_sample_test(stream, first, second, statistic)` | A p-value for whether two groups differ |
 | `from_entropy()` | A stream that the system seeds (see below) |
 
-- **Give each analysis a child of its own.** Resampling doesn't advance a stream, so two analyses of one stream use the same draws.
+- **Give each analysis a child of its own.** Resampling doesn't advance a stream, so two analyses of one stream use the same draws. If you bootstrap two groups yourself, give each group a child too, or their rows are picked in step and the interval can be far too narrow.
 - Rows can be of any type that can be copied. A statistic returns an F64, and can read its resample but not change it. If it fails, so does the call.
 - Intervals and tests also return the `observed` statistic, and the `distribution` of every replicate's, for a histogram.
 - An interval runs from the k-th smallest statistic to the k-th largest, where k is (replicates + 1) × (1 − level) / 2, rounded down. A level has up to six decimal places.
