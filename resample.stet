@@ -10,6 +10,8 @@ import ./percentile
 import ./seed_path
 import ./stream as streams
 
+part grouped
+
 pub type Alternative = p_value.Alternative
 pub type Bound = generator.Bound
 pub type Fraction = percentile.Fraction
@@ -30,6 +32,7 @@ pub type Problem =
   | too_few_replicates(Int)  // This holds the number that the level needs.
   | nan_for_dataset
   | nan_for_replicate(Size)
+  | repeated_group_name(Text)
 
 pub Problem is Shown {
   fn text(self) -> Text uses nothing {
@@ -38,6 +41,7 @@ pub Problem is Shown {
       :too_few_replicates(needed) => "this confidence level needs at least {needed} replicates"
       :nan_for_dataset => "the statistic of the dataset is NaN"
       :nan_for_replicate(replicate) => "the statistic of replicate {replicate} is NaN"
+      :repeated_group_name(name) => "more than one group is named \"{name}\""
     }
   }
 }
