@@ -26,6 +26,43 @@ pub fn grouped_shuffle<T: Copy>(
   Resample { values: shuffle_each(stream, groups, replicate), path: stream.path, replicate }
 }
 
+// Returns a percentile interval for a statistic that reads all the groups, from
+// `grouped_bootstrap`'s first `replicates` resamples.
+pub fn grouped_interval<T: Copy, E>(
+  stream: Stream,
+  groups: [Group<T>],
+  statistic: readonly fn([Group<T>]) -> F64 fails E,
+  level: Level = 0.95,
+  replicates: Count = 9999,
+) -> Interval fails Problem | E uses nothing {
+  needed = percentile.estimates_needed(level)
+  if replicates < needed { fail Problem.too_few_replicates(needed) }
+
+  observed = observe_groups(groups, statistic)
+  distribution = distribution_of(replicates, n => statistic(bootstrap_each(stream, groups, n)))
+  (low, high) = percentile.ends(distribution, level)
+  Interval { observed, low, high, level, distribution, path: stream.path }
+}
+
+// Returns a percentile interval for a statistic that compares two unrelated groups, which are
+// named "first" and "second".
+pub fn two_sample_interval<T: Copy, E>(
+  stream: Stream,
+  first: [T],
+  second: [T],
+  statistic: readonly fn([T], [T]) -> F64 fails E,
+  level: Level = 0.95,
+  replicates: Count = 9999,
+) -> Interval fails Problem | E uses nothing {
+  grouped_interval(
+    stream,
+    [Group { name: "first", rows: first }, Group { name: "second", rows: second }],
+    groups => statistic(groups[0].rows, groups[1].rows),
+    level,
+    replicates,
+  )
+}
+
 fn bootstrap_each<T: Copy>(stream: Stream, groups: [Group<T>], replicate: Size) -> List<Group<T>> {
   groups.map(group => Group {
     name: group.name,
@@ -38,6 +75,18 @@ fn shuffle_each<T: Copy>(stream: Stream, groups: [Group<T>], replicate: Size) ->
     name: group.name,
     rows: shuffle(stream.child(group.name), group.rows, replicate).values,
   })
+}
+
+fn observe_groups<T: Copy, E>(
+  groups: [Group<T>],
+  statistic: readonly fn([Group<T>]) -> F64 fails E,
+) -> F64 fails Problem | E {
+  check_names(groups)
+  for group in groups {
+    if group.rows.is_empty() { fail Problem.empty_group(group.name) }
+  }
+
+  observe(groups, statistic)
 }
 
 // Two groups with one name would share a child, and so be drawn in step.

@@ -33,6 +33,7 @@ pub type Problem =
   | nan_for_dataset
   | nan_for_replicate(Size)
   | repeated_group_name(Text)
+  | empty_group(Text)
 
 pub Problem is Shown {
   fn text(self) -> Text uses nothing {
@@ -42,6 +43,7 @@ pub Problem is Shown {
       :nan_for_dataset => "the statistic of the dataset is NaN"
       :nan_for_replicate(replicate) => "the statistic of replicate {replicate} is NaN"
       :repeated_group_name(name) => "more than one group is named \"{name}\""
+      :empty_group(name) => "the group \"{name}\" is empty"
     }
   }
 }

@@ -1,10 +1,8 @@
 import resample { Alternative, Stream, TieTolerance }
-import ./helpers { mean }
+import ./helpers { Singular, mean, mean_difference, singular_if }
 
 const treated = [24.0, 31.0, 28.0, 35.0, 27.0]
 const control = [22.0, 25.0, 19.0, 28.0, 21.0, 26.0]
-
-fn mean_difference(first: [F64], second: [F64]) -> F64 { mean(first) - mean(second) }
 
 fn trend(values: [F64]) -> F64 { mean(List.filled_by(values.size, i => F64(i) * values[i])) }
 
@@ -200,13 +198,6 @@ test "a test that would mean nothing is refused" {
   } else {
     F64.nan()
   }) fails :nan_for_replicate(0)
-}
-
-data Singular {}
-
-fn singular_if(is_singular: Bool) -> F64 {
-  if is_singular { fail Singular {} }
-  0.0
 }
 
 test "a statistic's own failure reaches the caller, from the dataset or from a shuffle" {
