@@ -63,6 +63,22 @@ pub fn two_sample_interval<T: Copy, E>(
   )
 }
 
+// Tests whether the order of the rows within their groups matters to a statistic, by comparing the
+// groups with `grouped_shuffle`'s first `permutations` shuffles of them.
+pub fn within_groups_test<T: Copy, E>(
+  stream: Stream,
+  groups: [Group<T>],
+  statistic: readonly fn([Group<T>]) -> F64 fails E,
+  alternative: Alternative = :two_sided,
+  permutations: Count = 9999,
+  tie_tolerance: TieTolerance = default_tie_tolerance,
+) -> PermutationTest fails Problem | E uses nothing {
+  observed = observe_groups(groups, statistic)
+  distribution = distribution_of(permutations, n => statistic(shuffle_each(stream, groups, n)))
+  p = p_value.of(observed, distribution, alternative, tie_tolerance)
+  PermutationTest { observed, p_value: p, alternative, distribution, path: stream.path }
+}
+
 fn bootstrap_each<T: Copy>(stream: Stream, groups: [Group<T>], replicate: Size) -> List<Group<T>> {
   groups.map(group => Group {
     name: group.name,
