@@ -79,6 +79,27 @@ pub fn within_groups_test<T: Copy, E>(
   PermutationTest { observed, p_value: p, alternative, distribution, path: stream.path }
 }
 
+// Tests whether paired rows differ, by shuffling each pair and dealing it back to the two lists.
+pub fn paired_test<T: Copy, E>(
+  stream: Stream,
+  first: [T],
+  second: [T],
+  statistic: readonly fn([T], [T]) -> F64 fails E,
+  alternative: Alternative = :two_sided,
+  permutations: Count = 9999,
+  tie_tolerance: TieTolerance = default_tie_tolerance,
+) -> PermutationTest fails Problem | E uses nothing {
+  if first.size != second.size { fail Problem.unequal_sizes(first.size, second.size) }
+  within_groups_test(
+    stream,
+    List.filled_by(first.size, i => Group { name: "{i}", rows: [first[i], second[i]] }),
+    pairs => statistic(pairs.map(pair => pair.rows[0]), pairs.map(pair => pair.rows[1])),
+    alternative,
+    permutations,
+    tie_tolerance,
+  )
+}
+
 fn bootstrap_each<T: Copy>(stream: Stream, groups: [Group<T>], replicate: Size) -> List<Group<T>> {
   groups.map(group => Group {
     name: group.name,

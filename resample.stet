@@ -34,6 +34,7 @@ pub type Problem =
   | nan_for_replicate(Size)
   | repeated_group_name(Text)
   | empty_group(Text)
+  | unequal_sizes(Size, Size)  // This holds the sizes of two lists that should be paired.
 
 pub Problem is Shown {
   fn text(self) -> Text uses nothing {
@@ -44,6 +45,7 @@ pub Problem is Shown {
       :nan_for_replicate(replicate) => "the statistic of replicate {replicate} is NaN"
       :repeated_group_name(name) => "more than one group is named \"{name}\""
       :empty_group(name) => "the group \"{name}\" is empty"
+      :unequal_sizes(first, second) => "lists of sizes {first} and {second} can't be paired"
     }
   }
 }
