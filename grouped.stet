@@ -12,6 +12,27 @@ pub fn grouped_bootstrap<T: Copy>(
   groups: [Group<T>],
   replicate: Size,
 ) -> Resample<Group<T>> fails Problem uses nothing {
+  claim succeeds == has_distinct_names(groups)
+  claim if succeeds { result.path == stream.path and result.replicate == replicate }
+  claim if succeeds { has_same_shape(result.values, groups) }
+  claim if succeeds {
+    every i, group in groups {
+      identical(
+        result.values[i].rows,
+        bootstrap(stream.child(group.name), group.rows, replicate).values,
+      )
+    }
+  }
+
+  // No row comes from another group.
+  claim if succeeds {
+    every i, group in groups {
+      every value in result.values[i].rows {
+        any row in group.rows { identical(row, value) }
+      }
+    }
+  }
+
   check_names(groups)
   Resample { values: bootstrap_each(stream, groups, replicate), path: stream.path, replicate }
 }
@@ -22,6 +43,23 @@ pub fn grouped_shuffle<T: Copy>(
   groups: [Group<T>],
   replicate: Size,
 ) -> Resample<Group<T>> fails Problem uses nothing {
+  claim succeeds == has_distinct_names(groups)
+  claim if succeeds { result.path == stream.path and result.replicate == replicate }
+  claim if succeeds { has_same_shape(result.values, groups) }
+  claim if succeeds {
+    every i, group in groups {
+      identical(
+        result.values[i].rows,
+        shuffle(stream.child(group.name), group.rows, replicate).values,
+      )
+    }
+  }
+
+  // No row leaves its group.
+  claim if succeeds {
+    every i, group in groups { is_permutation(result.values[i].rows, group.rows) }
+  }
+
   check_names(groups)
   Resample { values: shuffle_each(stream, groups, replicate), path: stream.path, replicate }
 }
@@ -101,6 +139,8 @@ pub fn paired_test<T: Copy, E>(
 }
 
 fn bootstrap_each<T: Copy>(stream: Stream, groups: [Group<T>], replicate: Size) -> List<Group<T>> {
+  claim has_same_shape(result, groups)
+
   groups.map(group => Group {
     name: group.name,
     rows: bootstrap(stream.child(group.name), group.rows, replicate).values,
@@ -108,6 +148,8 @@ fn bootstrap_each<T: Copy>(stream: Stream, groups: [Group<T>], replicate: Size) 
 }
 
 fn shuffle_each<T: Copy>(stream: Stream, groups: [Group<T>], replicate: Size) -> List<Group<T>> {
+  claim has_same_shape(result, groups)
+
   groups.map(group => Group {
     name: group.name,
     rows: shuffle(stream.child(group.name), group.rows, replicate).values,
@@ -128,8 +170,23 @@ fn observe_groups<T: Copy, E>(
 
 // Two groups with one name would share a child, and so be drawn in step.
 fn check_names<T: Copy>(groups: [Group<T>]) fails Problem {
+  claim succeeds == has_distinct_names(groups)
+
   var seen = Set<Text>()
   for group in groups {
     if not seen.add(group.name) { fail Problem.repeated_group_name(group.name) }
+  }
+}
+
+spec fn has_distinct_names<T: Copy>(groups: [Group<T>]) -> Bool {
+  every i in 0..groups.size {
+    every j in 0..i { groups[j].name != groups[i].name }
+  }
+}
+
+// The groups are in the same order, with the same names and sizes.
+spec fn has_same_shape<T: Copy>(drawn: [Group<T>], groups: [Group<T>]) -> Bool {
+  drawn.size == groups.size and every i, group in groups {
+    drawn[i].name == group.name and drawn[i].rows.size == group.rows.size
   }
 }
