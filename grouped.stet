@@ -73,6 +73,31 @@ pub fn grouped_interval<T: Copy, E>(
   level: Level = 0.95,
   replicates: Count = 9999,
 ) -> Interval fails Problem | E uses nothing {
+  claim succeeds
+    == (can_be_analyzed(groups)
+      and percentile.is_enough(replicates, level)
+      and statistic(groups) returns own
+      and not own.is_nan()
+      and every n in 0..replicates {
+        statistic(grouped_bootstrap(stream, groups, n).values) returns value and not value.is_nan()
+      })
+
+  claim if succeeds {
+    result.path == stream.path and result.level == level and result.distribution.size == replicates
+  }
+
+  claim if succeeds {
+    result.low <= result.high
+      and percentile.is_central(result.low, result.high, result.distribution, level)
+      and percentile.is_at_rank(result.low, result.high, result.distribution, level)
+  }
+
+  claim if succeeds {
+    identical(result.observed, statistic(groups)) and every n, value in result.distribution {
+      identical(value, statistic(grouped_bootstrap(stream, groups, n).values))
+    }
+  }
+
   needed = percentile.estimates_needed(level)
   if replicates < needed { fail Problem.too_few_replicates(needed) }
 
@@ -92,6 +117,36 @@ pub fn two_sample_interval<T: Copy, E>(
   level: Level = 0.95,
   replicates: Count = 9999,
 ) -> Interval fails Problem | E uses nothing {
+  claim succeeds
+    == (not first.is_empty()
+      and not second.is_empty()
+      and percentile.is_enough(replicates, level)
+      and statistic(first, second) returns own
+      and not own.is_nan()
+      and every n in 0..replicates {
+        one = bootstrap(stream.child("first"), first, n).values
+        other = bootstrap(stream.child("second"), second, n).values
+        statistic(one, other) returns value and not value.is_nan()
+      })
+
+  claim if succeeds {
+    result.path == stream.path and result.level == level and result.distribution.size == replicates
+  }
+
+  claim if succeeds {
+    result.low <= result.high
+      and percentile.is_central(result.low, result.high, result.distribution, level)
+      and percentile.is_at_rank(result.low, result.high, result.distribution, level)
+  }
+
+  claim if succeeds {
+    identical(result.observed, statistic(first, second)) and every n, value in result.distribution {
+      one = bootstrap(stream.child("first"), first, n).values
+      other = bootstrap(stream.child("second"), second, n).values
+      identical(value, statistic(one, other))
+    }
+  }
+
   grouped_interval(
     stream,
     [Group { name: "first", rows: first }, Group { name: "second", rows: second }],
@@ -111,6 +166,31 @@ pub fn within_groups_test<T: Copy, E>(
   permutations: Count = 9999,
   tie_tolerance: TieTolerance = default_tie_tolerance,
 ) -> PermutationTest fails Problem | E uses nothing {
+  claim succeeds
+    == (can_be_analyzed(groups)
+      and statistic(groups) returns own
+      and not own.is_nan()
+      and every n in 0..permutations {
+        statistic(grouped_shuffle(stream, groups, n).values) returns value and not value.is_nan()
+      })
+
+  claim if succeeds {
+    result.path == stream.path and result.distribution.size == permutations
+  }
+
+  claim if succeeds { 1.0 / F64(permutations + 1) <= result.p_value <= 1.0 }
+  claim if succeeds {
+    result.alternative == alternative
+      and result.p_value
+        == p_value.by_the_rule(result.observed, result.distribution, alternative, tie_tolerance)
+  }
+
+  claim if succeeds {
+    identical(result.observed, statistic(groups)) and every n, value in result.distribution {
+      identical(value, statistic(grouped_shuffle(stream, groups, n).values))
+    }
+  }
+
   observed = observe_groups(groups, statistic)
   distribution = distribution_of(permutations, n => statistic(shuffle_each(stream, groups, n)))
   p = p_value.of(observed, distribution, alternative, tie_tolerance)
@@ -127,15 +207,55 @@ pub fn paired_test<T: Copy, E>(
   permutations: Count = 9999,
   tie_tolerance: TieTolerance = default_tie_tolerance,
 ) -> PermutationTest fails Problem | E uses nothing {
+  claim succeeds
+    == (first.size == second.size
+      and not first.is_empty()
+      and statistic(first, second) returns own
+      and not own.is_nan()
+      and every n in 0..permutations {
+        pairs = grouped_shuffle(stream, pairs_of(first, second), n).values
+        statistic(pairs.map(pair => pair.rows[0]), pairs.map(pair => pair.rows[1])) returns value
+          and not value.is_nan()
+      })
+
+  claim if succeeds {
+    result.path == stream.path and result.distribution.size == permutations
+  }
+
+  claim if succeeds { 1.0 / F64(permutations + 1) <= result.p_value <= 1.0 }
+  claim if succeeds {
+    result.alternative == alternative
+      and result.p_value
+        == p_value.by_the_rule(result.observed, result.distribution, alternative, tie_tolerance)
+  }
+
+  claim if succeeds {
+    identical(result.observed, statistic(first, second)) and every n, value in result.distribution {
+      pairs = grouped_shuffle(stream, pairs_of(first, second), n).values
+      identical(value, statistic(pairs.map(pair => pair.rows[0]), pairs.map(pair => pair.rows[1])))
+    }
+  }
+
   if first.size != second.size { fail Problem.unequal_sizes(first.size, second.size) }
   within_groups_test(
     stream,
-    List.filled_by(first.size, i => Group { name: "{i}", rows: [first[i], second[i]] }),
+    pairs_of(first, second),
     pairs => statistic(pairs.map(pair => pair.rows[0]), pairs.map(pair => pair.rows[1])),
     alternative,
     permutations,
     tie_tolerance,
   )
+}
+
+fn pairs_of<T: Copy>(first: [T], second: [T]) -> List<Group<T>> {
+  proved require first.size == second.size
+
+  claim result.size == first.size and has_distinct_names(result)
+  claim every i, pair in result {
+    pair.name == decimal(i) and identical(pair.rows[..], [first[i], second[i]][..])
+  }
+
+  List.filled_by(first.size, i => Group { name: "{i}", rows: [first[i], second[i]] })
 }
 
 fn bootstrap_each<T: Copy>(stream: Stream, groups: [Group<T>], replicate: Size) -> List<Group<T>> {
@@ -176,6 +296,10 @@ fn check_names<T: Copy>(groups: [Group<T>]) fails Problem {
   for group in groups {
     if not seen.add(group.name) { fail Problem.repeated_group_name(group.name) }
   }
+}
+
+spec fn can_be_analyzed<T: Copy>(groups: [Group<T>]) -> Bool {
+  groups.size > 0 and has_distinct_names(groups) and every group in groups { group.rows.size > 0 }
 }
 
 spec fn has_distinct_names<T: Copy>(groups: [Group<T>]) -> Bool {
