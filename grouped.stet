@@ -229,8 +229,9 @@ pub fn paired_test<T: Copy, E>(
         == p_value.by_the_rule(result.observed, result.distribution, alternative, tie_tolerance)
   }
 
+  claim if succeeds { identical(result.observed, statistic(first, second)) }
   claim if succeeds {
-    identical(result.observed, statistic(first, second)) and every n, value in result.distribution {
+    every n, value in result.distribution {
       pairs = grouped_shuffle(stream, pairs_of(first, second), n).values
       identical(value, statistic(pairs.map(pair => pair.rows[0]), pairs.map(pair => pair.rows[1])))
     }
@@ -254,6 +255,9 @@ fn pairs_of<T: Copy>(first: [T], second: [T]) -> List<Group<T>> {
   claim every i, pair in result {
     pair.name == decimal(i) and identical(pair.rows[..], [first[i], second[i]][..])
   }
+
+  claim identical(result.map(pair => pair.rows[0])[..], first)
+  claim identical(result.map(pair => pair.rows[1])[..], second)
 
   List.filled_by(first.size, i => Group { name: "{i}", rows: [first[i], second[i]] })
 }

@@ -1,6 +1,6 @@
 // This file is only here for its proofs. A generic function is proved for the types that it's
 // given, so these give it floats and text, with any statistic and any options.
-import ./resample { Alternative, Count, Level, SeedPath, Stream, TieTolerance }
+import ./resample { Alternative, Count, Group, Level, SeedPath, Stream, TieTolerance }
 
 pub proof fn the_path_reproduces_the_rows_picked(stream: Stream, size: Size, replicate: Size) {
   spec drawn = resample.bootstrap_indices(stream, size, replicate)
@@ -173,4 +173,148 @@ pub fn test_of_floats(
   resample.two_sample_test(
     stream, first, second, statistic, alternative, permutations, tie_tolerance,
   )
+}
+
+pub proof fn the_path_reproduces_grouped_resamples(
+  stream: Stream,
+  groups: [Group<F64>],
+  replicate: Size,
+) {
+  claim if resample.grouped_bootstrap(stream, groups, replicate) returns drawn {
+    resample.grouped_bootstrap(Stream.at(drawn.path), groups, drawn.replicate) returns again
+      and identical(again, drawn)
+  }
+
+  claim if resample.grouped_shuffle(stream, groups, replicate) returns drawn {
+    resample.grouped_shuffle(Stream.at(drawn.path), groups, drawn.replicate) returns again
+      and identical(again, drawn)
+  }
+}
+
+// A group draws the same rows wherever it stands, and whatever the other groups are.
+pub proof fn other_groups_shift_none(
+  stream: Stream,
+  before: [Group<F64>],
+  after: [Group<F64>],
+  i: Size,
+  j: Size,
+  replicate: Size,
+) {
+  require i < before.size, j < after.size, identical(before[i], after[j])
+
+  claim if resample.grouped_bootstrap(stream, before, replicate) returns one
+      and resample.grouped_bootstrap(stream, after, replicate) returns other {
+    identical(one.values[i], other.values[j])
+  }
+
+  claim if resample.grouped_shuffle(stream, before, replicate) returns one
+      and resample.grouped_shuffle(stream, after, replicate) returns other {
+    identical(one.values[i], other.values[j])
+  }
+}
+
+pub fn the_path_reproduces_a_grouped_interval(
+  student: Stream,
+  groups: [Group<F64>],
+  statistic: readonly fn([Group<F64>]) -> F64,
+  level: Level,
+  count: Count,
+) -> ProofOnly<Bool> {
+  claim if succeeds { result }
+
+  given = resample.grouped_interval(student, groups, statistic, level, count)
+  grader = from_printed(given.path)
+  again = resample.grouped_interval(grader, groups, statistic, level, count) catch _ {
+    return proof_only(false)
+  }
+
+  proof_only(identical(again, given))
+}
+
+pub fn the_path_reproduces_a_two_sample_interval(
+  student: Stream,
+  first: [F64],
+  second: [F64],
+  statistic: readonly fn([F64], [F64]) -> F64,
+  level: Level,
+  count: Count,
+) -> ProofOnly<Bool> {
+  claim if succeeds { result }
+
+  given = resample.two_sample_interval(student, first, second, statistic, level, count)
+  grader = from_printed(given.path)
+  again = resample.two_sample_interval(grader, first, second, statistic, level, count) catch _ {
+    return proof_only(false)
+  }
+
+  proof_only(identical(again, given))
+}
+
+pub fn the_path_reproduces_a_test_within_groups(
+  student: Stream,
+  groups: [Group<F64>],
+  statistic: readonly fn([Group<F64>]) -> F64,
+  alternative: Alternative,
+  count: Count,
+  tolerance: TieTolerance,
+) -> ProofOnly<Bool> {
+  claim if succeeds { result }
+
+  given = resample.within_groups_test(student, groups, statistic, alternative, count, tolerance)
+  grader = from_printed(given.path)
+  again = resample.within_groups_test(
+    grader, groups, statistic, alternative, count, tolerance,
+  ) catch _ {
+    return proof_only(false)
+  }
+
+  proof_only(identical(again, given))
+}
+
+pub fn the_path_reproduces_a_paired_test(
+  student: Stream,
+  first: [F64],
+  second: [F64],
+  statistic: readonly fn([F64], [F64]) -> F64,
+  alternative: Alternative,
+  count: Count,
+  tolerance: TieTolerance,
+) -> ProofOnly<Bool> {
+  claim if succeeds { result }
+
+  given = resample.paired_test(student, first, second, statistic, alternative, count, tolerance)
+  grader = from_printed(given.path)
+  again = resample.paired_test(
+    grader, first, second, statistic, alternative, count, tolerance,
+  ) catch _ {
+    return proof_only(false)
+  }
+
+  proof_only(identical(again, given))
+}
+
+pub fn resample_grouped_text(stream: Stream, groups: [Group<Text>], replicate: Size) {
+  _ = resample.grouped_bootstrap(stream, groups, replicate)
+  _ = resample.grouped_shuffle(stream, groups, replicate)
+}
+
+// A statistic that looks for a pair that's been split never finds one.
+pub fn no_pair_is_split(stream: Stream, first: [Int], second: [Int], count: Count) -> List<F64> {
+  claim if succeeds {
+    every value in result { value == 0.0 }
+  }
+
+  resample.paired_test(
+    stream,
+    first,
+    second,
+    (one, other) => if has_same_pairs(one, other, first, second) { 0.0 } else { 1.0 },
+    permutations: count,
+  ).distribution
+}
+
+fn has_same_pairs(one: [Int], other: [Int], first: [Int], second: [Int]) -> Bool {
+  one.size == other.size == first.size == second.size and every i in 0..first.size {
+    (one[i] == first[i] and other[i] == second[i]) or (one[i] == second[i] and other[i] == first[i])
+  }
 }
