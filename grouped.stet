@@ -249,7 +249,7 @@ pub fn paired_test<T: Copy, E>(
 }
 
 fn pairs_of<T: Copy>(first: [T], second: [T]) -> List<Group<T>> {
-  proved require first.size == second.size
+  require first.size == second.size
 
   claim result.size == first.size and has_distinct_names(result)
   claim every i, pair in result {
@@ -262,8 +262,11 @@ fn pairs_of<T: Copy>(first: [T], second: [T]) -> List<Group<T>> {
   List.filled_by(first.size, i => Group { name: "{i}", rows: [first[i], second[i]] })
 }
 
+// These two spell out their sizes, and don't use `has_same_shape`, because a program that adds this
+// package can only use plain claims to show that the indexes above are in range.
 fn bootstrap_each<T: Copy>(stream: Stream, groups: [Group<T>], replicate: Size) -> List<Group<T>> {
-  claim has_same_shape(result, groups)
+  claim result.size == groups.size
+  claim every i in 0..groups.size { result[i].rows.size == groups[i].rows.size }
 
   groups.map(group => Group {
     name: group.name,
@@ -272,7 +275,8 @@ fn bootstrap_each<T: Copy>(stream: Stream, groups: [Group<T>], replicate: Size) 
 }
 
 fn shuffle_each<T: Copy>(stream: Stream, groups: [Group<T>], replicate: Size) -> List<Group<T>> {
-  claim has_same_shape(result, groups)
+  claim result.size == groups.size
+  claim every i in 0..groups.size { result[i].rows.size == groups[i].rows.size }
 
   groups.map(group => Group {
     name: group.name,
