@@ -30,6 +30,48 @@ fn main() {
 
 demo/main.stet is a program like this one.
 
+## Which call suits my study?
+
+| Design | Interval | Test |
+|-|-|-|
+| One sample | `bootstrap_interval` | `permutation_test`, for a trend or a correlation |
+| Two unrelated groups, such as treated and control | `two_sample_interval` | `two_sample_test` |
+| Pairs, such as one person measured twice | `bootstrap_interval`, with each pair as one row | `paired_test` |
+| Groups that were sampled separately, such as sites | `grouped_interval` | `permutation_test` of all the rows, for whether the groups differ |
+| An experiment that was randomized within blocks | `grouped_interval`, with a group for each treatment in each block | `within_groups_test`, with a group for each block |
+
+```stet
+import stats/resample { Stream }
+
+fn mean(values: [F64]) -> F64 { values.sum() / F64(values.size) }
+
+fn mean_difference(first: [F64], second: [F64]) -> F64 { mean(first) - mean(second) }
+
+fn main() {
+  // Two unrelated groups of seedlings.
+  treated = [24.0, 31.0, 28.0, 35.0, 27.0]
+  control = [22.0, 25.0, 19.0, 28.0, 21.0, 26.0]
+  stream = Stream.new(2027).child("ann").child("gap")
+  gap = resample.two_sample_interval(stream, treated, control, mean_difference)
+  Console.print("{gap.low.to_fixed(2)} to {gap.high.to_fixed(2)} ({gap.path})")  // 1.53 to 9.63 (2027/ann/gap)
+
+  // The extra hours that the same ten people slept on each of two drugs.
+  one = [1.9, 0.8, 1.1, 0.1, -0.1, 4.4, 5.5, 1.6, 4.6, 3.4]
+  other = [0.7, -1.6, -0.2, -1.2, -0.1, 3.4, 3.7, 0.8, 0.0, 2.0]
+  sleep = resample.paired_test(Stream.new(2027).child("sleep"), one, other, mean_difference)
+  Console.print("p = {sleep.p_value} ({sleep.path})")  // p = 0.0048 (2027/sleep)
+
+  // For an interval, each pair is one row.
+  pairs = List.filled_by(one.size, i => (one[i], other[i]))
+  gain = resample.bootstrap_interval(Stream.new(2027).child("gain"), pairs, rows => mean(rows.map(((a, b)) => a - b)))
+  Console.print("{gain.low.to_fixed(2)} to {gain.high.to_fixed(2)} ({gain.path})")  // 0.95 to 2.39 (2027/gain)
+}
+```
+
+- **Keep pairs together.** `two_sample_test` gives p = 0.0838 for the sleep data, since the differences between people hide the effect. An interval for paired data comes from `bootstrap_interval` with each pair as one row, and not from `two_sample_interval` or a group for each pair.
+- **Very small groups make a grouped interval too narrow,** and a two-sample interval too. A group is only resampled from its own rows, so the variance of its mean comes out (size − 1) / size of the usual estimate, and a group of one row adds none. Having many such groups doesn't help.
+- **In a test within groups, a row's position stands for its treatment.** For instance, list each block's treated rows first, and have the statistic total those. One that ignores the order, such as a difference between the groups' means, is the same for every shuffle.
+
 ## Calls
 
 | Call | What it returns |
@@ -43,10 +85,19 @@ demo/main.stet is a program like this one.
 | `bootstrap_interval(stream, dataset, statistic)` | A percentile interval. The options are `level: 0.95` and `replicates: 9999` |
 | `permutation_test(stream, dataset, statistic)` | A p-value for whether the rows' order matters. For a correlation, shuffle one column and let the statistic read the other |
 | `two_sample_test(stream, first, second, statistic)` | A p-value for whether two groups differ |
+| `grouped_bootstrap(stream, groups, replicate)` | One resample of each group, with replacement, from its own rows |
+| `grouped_shuffle(stream, groups, replicate)` | One permutation within each group |
+| `grouped_interval(stream, groups, statistic)` | A percentile interval for a statistic that reads all the groups |
+| `within_groups_test(stream, groups, statistic)` | A p-value for whether the rows' order within their groups matters |
+| `two_sample_interval(stream, first, second, statistic)` | A percentile interval for a statistic that compares two groups |
+| `paired_test(stream, first, second, statistic)` | A p-value for whether `first[i]` and `second[i]` differ |
 | `from_entropy()` | A stream that the system seeds (see below) |
 
-- **Give each analysis a child of its own.** Resampling doesn't advance a stream, so two analyses of one stream use the same draws. If you bootstrap two groups yourself, give each group a child too, or their rows are picked in step and the interval can be far too narrow.
+- **Give each analysis a child of its own.** Resampling doesn't advance a stream, so two analyses of one stream use the same draws. If you bootstrap two groups yourself, give each group a child too, as the grouped calls do, or their rows are picked in step and the interval can be far too narrow.
+- `groups` is a list of `Group { name, rows }`, of any sizes. Any text is a name. Results and statistics get the groups in your order, with their names. A group's draws don't depend on the other groups, but a pair is named by its position, so keep pairs in the same order to repeat a test.
 - Rows can be of any type that can be copied. A statistic returns an F64, and can read its resample but not change it. If it fails, so does the call.
+- **A statistic may log or read the clock.** If its answer depends on the clock or on random numbers, the seed path won't reproduce the result.
+- Every interval has the same options, and so has every test.
 - Intervals and tests also return the `observed` statistic, and the `distribution` of every replicate's, for a histogram.
 - An interval runs from the k-th smallest statistic to the k-th largest, where k is (replicates + 1) × (1 − level) / 2, rounded down. A level has up to six decimal places.
 - The tests' options are `alternative: :two_sided` (or `:greater` or `:less`), `permutations: 9999` and `tie_tolerance: 1e-9`. A one-sided p-value is (1 + the shuffles that are at least as extreme) / (permutations + 1). A two-sided one is twice the smaller of those, and at most 1.
@@ -54,7 +105,8 @@ demo/main.stet is a program like this one.
 - **That rule can give a wrong p-value, with no warning,** in two cases:
   - Statistics that differ by less than a billionth of the scale all tie, so the p-value is too large. That happens to a total of timestamps, or to a likelihood that spans many powers of ten. Subtract the offset, take the logarithm, or pass 0.0.
   - A statistic that's zero on paper for every shuffle, such as a covariance with a constant column, is ranked by its rounding error, and can look highly significant. A larger tolerance doesn't help, so have the statistic round its own answer.
-- Intervals and tests fail with a `Problem` if the dataset or a group is empty, if a statistic is NaN, or if there are too few replicates for the level.
+- Intervals and tests fail with a `Problem` if the dataset or a group is empty, if a statistic is NaN, or if there are too few replicates for the level. They also fail if there are no groups or no pairs, or if paired lists differ in size.
+- Two groups with the same name would be drawn in step, so even a single resample of them fails. A single resample of an empty group, or of no groups, is empty.
 
 ## Entropy, and banning it
 
@@ -88,7 +140,10 @@ This is enough to repeat a result in another language.
 - A stream is xoshiro256\*\*, whose state is the SHA-256 of its path, read as four little-endian words.
 - `below(n)` is the high 64 bits of `next() × n`. It draws again while the low 64 bits are less than 2^64 mod n.
 - Bootstrap replicate r calls `below(size)` for each row, on the child `bootstrap-r`.
-- Shuffle r swaps row i with row `below(i + 1)`, for i from size − 1 down to 1, on the child `permutation-r`. Two groups are joined in order, shuffled and cut at the first one's size.
+- Shuffle r swaps row i with row `below(i + 1)`, for i from size − 1 down to 1, on the child `permutation-r`. For a two-sample test, the two groups are joined in order, shuffled and cut at the first one's size.
+- In grouped bootstrap or grouped shuffle r, each group gets bootstrap or shuffle r of its rows, on the child of its name. So on `2027`, bootstrap 0 of `south side` draws from `2027/south%20side/bootstrap-0`.
+- A two-sample interval is the grouped interval of two groups named `first` and `second`.
+- A paired test is a test within groups. Pair i is a group named i in decimal, from `0`, which holds the first list's row and then the second's. After a shuffle, its leading row goes to the first list and the other to the second.
 
 ## What's proved
 
