@@ -1,9 +1,11 @@
 // Runs each analysis on a million rows, and on a million resamples, in a built program.
-import resample { Stream }
+import resample { Group, Stream }
 
 fn mean(values: [F64]) -> F64 { values.sum() / F64(values.size) }
 
 fn mean_difference(first: [F64], second: [F64]) -> F64 { mean(first) - mean(second) }
+
+fn leading_mean(groups: [Group<F64>]) -> F64 { mean(groups.map(group => group.rows[0])) }
 
 data Mismatch { what: Text }
 
@@ -33,4 +35,37 @@ fn main() {
   // One of the 20 ways to split six rows is this extreme.
   small = resample.two_sample_test(stream, rows[..3], rows[3..6], mean_difference, :less, 1_000_000)
   confirm((small.p_value - 0.05).abs() < 0.001, "the p-value approaches the exact one")
+
+  run_grouped(stream, rows)
+}
+
+fn run_grouped(stream: Stream, rows: [F64]) {
+  // The difference's standard error is 289 too.
+  gap = resample.two_sample_interval(
+    stream,
+    rows[500_000..],
+    rows[..500_000],
+    mean_difference,
+    replicates: 199,
+  )
+  confirm(gap.low < 500_000.0 < gap.high, "the interval holds the difference")
+  confirm(900.0 < gap.high - gap.low < 1400.0, "the two-sample interval is as wide as theory says")
+
+  pairs = resample.paired_test(stream, rows[..500_000], rows[500_000..], mean_difference, :less, 9)
+  confirm(pairs.p_value == 0.1, "no shuffle of the pairs is as extreme as the sorted rows")
+
+  // Comparing every name with every other would take minutes here.
+  groups = List.filled_by(250_000, i => Group { name: "site {i}", rows: rows[4 * i..4 * i + 4] })
+  strata = resample.grouped_interval(stream, groups, leading_mean, level: 0.8, replicates: 9)
+  confirm(
+    499_999.48 < strata.low <= strata.high < 499_999.52,
+    "rows are picked within their groups",
+  )
+
+  blocks = resample.within_groups_test(stream, groups, leading_mean, :less, 9)
+  confirm(blocks.p_value == 0.1, "no shuffle within groups is as extreme as the sorted rows")
+
+  // One of the 8 ways to swap three pairs is this extreme.
+  few = resample.paired_test(stream, rows[..3], rows[3..6], mean_difference, :less, 1_000_000)
+  confirm((few.p_value - 0.125).abs() < 0.0015, "the paired p-value approaches the exact one")
 }
