@@ -159,29 +159,37 @@ This is enough to repeat a result in another language.
 - Each of those indices is a bounded draw among all the rows. A bounded draw favors no index: each one comes from exactly as many of the 2^64 raw values, and the rest are rejected.
 - A shuffle has exactly its input's values, with the same counts.
 
-**Intervals and p-values**
+**Groups**
+- A row never leaves its group. A grouped bootstrap keeps each group's size and picks only that group's rows, and a grouped shuffle keeps exactly each group's values, with the same counts. Both keep the groups' order and names.
+- Each group gets exactly the bootstrap or shuffle of its rows on the child of its name. So adding, removing, reordering or changing other groups never shifts its draws.
+- A grouped resample fails if two groups have the same name, and never otherwise.
+- A two-sample interval and a paired test name and draw their groups as described above, and a paired test never splits a pair.
+
+**Intervals and p-values,** with groups or without
 - A p-value is exactly what the formula and the rule for ties above give for its `distribution`, with the caller's alternative and tolerance. The edges of a tie are rounded as floats are. It's at least 1 / (permutations + 1), and at most 1.
 - A tolerance never makes a p-value smaller than comparing exactly would, and 0.0 does compare exactly.
 - An interval's ends are in order, and are the k-th smallest and k-th largest values in its `distribution`. At most (1 − level) / 2 of the values lie beyond each end.
 - A result reports the level or the alternative that it was given.
-- A call fails if the dataset or a group is empty, a statistic fails or is NaN, or there are too few replicates for the level, and never otherwise.
+- A call fails if the dataset or a group is empty, there are no groups or no pairs, two groups have the same name, paired lists differ in size, a statistic fails or is NaN, or there are too few replicates for the level, and never otherwise.
 
 The compiler also checks that no call but `from_entropy` uses a port, unless your statistic does.
 
 ### Where the proofs stop
 - They're about calls that return. That rejection ever ends isn't proved, though more than half of all raw values are accepted.
 - They take a statistic to give the same answer for the same rows. One that reads the clock or draws random numbers may not repeat.
-- They're proved for rows of F64. Those about a single call are also proved for Int, and those about a single resample for Text too. Other types of row run the same code. A statistic that can fail is only covered for a single call on rows of Int.
+- They're proved for rows of F64, except that "never splits a pair" is proved for Int. Those about a single resample are also proved for Text, and those about a single call without named groups or pairs for Int. Other types of row run the same code.
+- A statistic that can fail is only covered for a single call of `bootstrap_interval`, `permutation_test` or `two_sample_test` on rows of Int.
 - They compare calls within one release, and say nothing of how random SHA-256 and xoshiro256\*\* are.
 
 ## What's only tested
 
 - That draws, resamples, an interval and p-values equal fixed values from a separate implementation in Python, and that resamples of up to 70,000 rows follow the recipe above. This is what keeps them the same from one release to the next.
+- That the grouped resamples and analyses equal fixed values from the package's owner, and that the two example programs above print what they say.
 - The defaults of every option.
 - That similar paths give different draws.
-- That resamples are evenly spread, that every order of a shuffle is equally likely, and that intervals cover and tests reject about as often as they should.
+- That resamples are evenly spread, that every order of a shuffle is equally likely, and that intervals cover and tests reject about as often as they should. Of the analyses with groups, that's tried for the two-sample interval and the paired test.
 - That the default tolerance keeps the ties that rounding would split, on typical data. No tolerance suits every statistic.
-- Which `Problem` is reported, and that a statistic's own failure reaches the caller.
+- Which `Problem` is reported, with the name or the sizes that it gives, and that a statistic's own failure reaches the caller.
 - That `from_entropy` records its whole seed, and that the ban's lines, as they're printed above, stop a build. That's tried in a new block, in a new tool's block and with a second program.
 - That the course's own `main` refuses a submission that reads a clock, its process id, a file, its arguments or standard input.
 
