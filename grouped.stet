@@ -214,8 +214,7 @@ pub fn paired_test<T: Copy, E>(
       and not own.is_nan()
       and every n in 0..permutations {
         pairs = grouped_shuffle(stream, pairs_of(first, second), n).values
-        statistic(pairs.map(pair => pair.rows[0]), pairs.map(pair => pair.rows[1])) returns value
-          and not value.is_nan()
+        statistic(column(pairs, 0), column(pairs, 1)) returns value and not value.is_nan()
       })
 
   claim if succeeds {
@@ -233,7 +232,7 @@ pub fn paired_test<T: Copy, E>(
   claim if succeeds {
     every n, value in result.distribution {
       pairs = grouped_shuffle(stream, pairs_of(first, second), n).values
-      identical(value, statistic(pairs.map(pair => pair.rows[0]), pairs.map(pair => pair.rows[1])))
+      identical(value, statistic(column(pairs, 0), column(pairs, 1)))
     }
   }
 
@@ -241,7 +240,7 @@ pub fn paired_test<T: Copy, E>(
   within_groups_test(
     stream,
     pairs_of(first, second),
-    pairs => statistic(pairs.map(pair => pair.rows[0]), pairs.map(pair => pair.rows[1])),
+    pairs => statistic(column(pairs, 0), column(pairs, 1)),
     alternative,
     permutations,
     tie_tolerance,
@@ -256,10 +255,19 @@ fn pairs_of<T: Copy>(first: [T], second: [T]) -> List<Group<T>> {
     pair.name == decimal(i) and identical(pair.rows[..], [first[i], second[i]][..])
   }
 
-  claim identical(result.map(pair => pair.rows[0])[..], first)
-  claim identical(result.map(pair => pair.rows[1])[..], second)
+  claim identical(column(result, 0)[..], first)
+  claim identical(column(result, 1)[..], second)
 
   List.filled_by(first.size, i => Group { name: "{i}", rows: [first[i], second[i]] })
+}
+
+fn column<T: Copy>(pairs: [Group<T>], at: Size) -> List<T> {
+  require every pair in pairs { at < pair.rows.size }
+
+  claim result.size == pairs.size
+  claim every i, pair in pairs { identical(result[i], pair.rows[at]) }
+
+  pairs.map(pair => pair.rows[at])
 }
 
 // These two spell out their sizes, and don't use `has_same_shape`, because a program that adds this
