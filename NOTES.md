@@ -1,7 +1,7 @@
 # Notes
 
 ## Open questions about the spec
-None.
+- Should the pairs after an incomplete one be renumbered? The ticket's cases only leave out pairs at the end, so they don't say. Renumbering would break rule 9, since one missed visit would shift the draws of every later pair, so each pair keeps its position in the caller's lists. The cost is that the p-value can differ, by chance, from that of a paired test of lists that were pruned by hand.
 
 ## Rules that must always hold
 1. The same seed and the same child names always give the same draws, in every release.
@@ -12,11 +12,13 @@ None.
 6. A p-value is never below 1 / (permutations + 1), or above 1.
 7. Nothing is seeded from system entropy without the one marked call, and a course can ban that call.
 8. A row never leaves its group. A grouped bootstrap keeps each group's size and picks only that group's rows, and a grouped shuffle keeps exactly each group's values, so a pair is never split.
-9. Adding, removing, reordering or changing other groups never shifts the draws of a named group.
+9. Adding, removing, reordering or changing other groups never shifts the draws of a named group. So leaving out an incomplete pair, or filling it in, never shifts the draws of another pair.
 10. Results repeat between releases, so the owner has settled that these three stand:
     - An interval's ends are the k-th smallest and k-th largest estimates, where k is (replicates + 1) × (1 − level) / 2, rounded down. Nothing is interpolated.
     - A two-sided p-value is twice the smaller tail, and at most 1.
     - Statistics that are very close count as tied, by README.md's rule and default tolerance, even where README.md warns that this misleads.
+11. In a test of lists with missing entries, each pair is either used whole or reported as left out, and a measurement whose partner is missing never affects the result.
+12. With nothing missing, that test's answer is exactly the paired test's.
 
 ## Other rules
 - A seed is a whole number from 0 to 2^64 − 1.
@@ -29,4 +31,6 @@ None.
 - Results and statistics get the groups in the caller's order, with their names. A grouped result carries the path of the stream that was given.
 - Two groups with the same name are refused, even for one resample, and the failure gives the name.
 - An analysis refuses having no groups or no pairs (as an empty dataset), an empty group (giving its name) and paired lists of different sizes (giving both). If several apply, any may be reported. A group may have a single row.
-- A two-sample interval's groups are named `first` and `second`, and a pair is named by its position in decimal, from `0`.
+- A two-sample interval's groups are named `first` and `second`, and a pair is named by its position in decimal, from `0`. Pairs that are left out still count toward a position.
+- A NaN is a value, and never counts as missing.
+- Missing entries count toward a list's size, and having no complete pair is refused as having no pairs is.
