@@ -247,6 +247,69 @@ pub fn paired_test<T: Copy, E>(
   )
 }
 
+// To get the same p-value again, repeat the call with `Stream.at(path)`.
+pub data CompletePairsTest {
+  observed: F64,  // The statistic of the complete pairs.
+  p_value: F64,
+  alternative: Alternative,
+  distribution: List<F64>,  // The statistic of each shuffle, by its replicate number.
+  path: SeedPath,
+  pairs_used: Size,
+  left_out: List<Size>,  // The positions of the incomplete pairs, from 0, in rising order.
+}
+
+// Tests whether paired rows differ, as `paired_test` does, but leaves out each pair that has a
+// missing entry. The statistic gets only the complete pairs, in the caller's order.
+pub fn complete_pairs_test<T: Copy, E>(
+  stream: Stream,
+  first: [T?],
+  second: [T?],
+  statistic: readonly fn([T], [T]) -> F64 fails E,
+  alternative: Alternative = :two_sided,
+  permutations: Count = 9999,
+  tie_tolerance: TieTolerance = default_tie_tolerance,
+) -> CompletePairsTest fails Problem | E uses nothing {
+  if first.size != second.size { fail Problem.unequal_sizes(first.size, second.size) }
+  (complete, left_out) = sort_out_pairs(first, second)
+  PermutationTest { observed, p_value: p, distribution, path, .. } = within_groups_test(
+    stream,
+    complete,
+    pairs => statistic(column(pairs, 0), column(pairs, 1)),
+    alternative,
+    permutations,
+    tie_tolerance,
+  )
+
+  CompletePairsTest {
+    observed,
+    p_value: p,
+    alternative,
+    distribution,
+    path,
+    pairs_used: complete.size,
+    left_out,
+  }
+}
+
+// Returns the complete pairs, and the positions of the others. A pair is named by its position in
+// the caller's lists, since renumbering would let one missing entry shift every later pair's draws.
+fn sort_out_pairs<T: Copy>(first: [T?], second: [T?]) -> (List<Group<T>>, List<Size>) {
+  require first.size == second.size
+
+  claim every pair in result.0 { pair.rows.size == 2 }
+
+  var complete = List<Group<T>>(), left_out = List<Size>()
+  for i in 0..first.size {
+    if first[i] is some(one) and second[i] is some(other) {
+      complete.push(Group { name: "{i}", rows: [one, other] })
+    } else {
+      left_out.push(i)
+    }
+  }
+
+  (complete, left_out)
+}
+
 fn pairs_of<T: Copy>(first: [T], second: [T]) -> List<Group<T>> {
   require first.size == second.size
 
