@@ -318,3 +318,26 @@ fn has_same_pairs(one: [Int], other: [Int], first: [Int], second: [Int]) -> Bool
     (one[i] == first[i] and other[i] == second[i]) or (one[i] == second[i] and other[i] == first[i])
   }
 }
+
+pub fn the_path_reproduces_a_test_of_complete_pairs(
+  student: Stream,
+  first: [F64?],
+  second: [F64?],
+  statistic: readonly fn([F64], [F64]) -> F64,
+  alternative: Alternative,
+  count: Count,
+  tolerance: TieTolerance,
+) -> ProofOnly<Bool> {
+  claim if succeeds { result }
+
+  given =
+    resample.complete_pairs_test(student, first, second, statistic, alternative, count, tolerance)
+  grader = from_printed(given.path)
+  again = resample.complete_pairs_test(
+    grader, first, second, statistic, alternative, count, tolerance,
+  ) catch _ {
+    return proof_only(false)
+  }
+
+  proof_only(identical(again, given))
+}
