@@ -341,3 +341,77 @@ pub fn the_path_reproduces_a_test_of_complete_pairs(
 
   proof_only(identical(again, given))
 }
+
+// With nothing missing, either both tests are refused, or both give the very same answer.
+pub fn nothing_missing_is_the_paired_test(
+  stream: Stream,
+  first: [F64],
+  second: [F64],
+  statistic: readonly fn([F64], [F64]) -> F64,
+  alternative: Alternative,
+  count: Count,
+  tolerance: TieTolerance,
+) -> ProofOnly<Bool> {
+  claim result
+
+  (one, other) = (first.map(row => some(row)), second.map(row => some(row)))
+  if first.size == second.size {
+    proof resample.full_lists_give_every_pair(first, second, one, other)
+  }
+
+  plain = resample.paired_test(
+    stream, first, second, statistic, alternative, count, tolerance,
+  ) catch _ {
+    _ = resample.complete_pairs_test(
+      stream, one, other, statistic, alternative, count, tolerance,
+    ) catch _ {
+      return proof_only(true)
+    }
+
+    return proof_only(false)
+  }
+
+  outcome = resample.complete_pairs_test(
+    stream, one, other, statistic, alternative, count, tolerance,
+  ) catch _ {
+    return proof_only(false)
+  }
+
+  proof_only(
+    identical(outcome.observed, plain.observed)
+      and identical(outcome.distribution, plain.distribution)
+      and outcome.p_value == plain.p_value
+      and outcome.alternative == plain.alternative
+      and outcome.path == plain.path
+      and outcome.pairs_used == first.size
+      and outcome.left_out.is_empty()
+  )
+}
+
+// Changing, adding or removing measurements whose partners are missing changes nothing.
+pub fn lone_measurements_change_nothing(
+  stream: Stream,
+  first: [F64?],
+  second: [F64?],
+  new_first: [F64?],
+  new_second: [F64?],
+  statistic: readonly fn([F64], [F64]) -> F64,
+  alternative: Alternative,
+  count: Count,
+  tolerance: TieTolerance,
+) -> ProofOnly<Bool> {
+  spec is_alike = resample.have_the_same_complete_pairs(first, second, new_first, new_second)
+
+  claim if succeeds and is_alike { result }
+
+  proof resample.lone_measurements_give_no_pair(first, second, new_first, new_second)
+  given =
+    resample.complete_pairs_test(stream, first, second, statistic, alternative, count, tolerance)
+  again = resample.complete_pairs_test(
+    stream, new_first, new_second, statistic, alternative, count, tolerance,
+  ) catch _ {
+    return proof_only(false)
+  }
+
+  proof_only(identical(again, given))
+}

@@ -10,7 +10,7 @@ import ./percentile
 import ./seed_path
 import ./stream as streams
 
-part grouped
+part grouped, proofs/grouped
 
 pub type Alternative = p_value.Alternative
 pub type Bound = generator.Bound
