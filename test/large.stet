@@ -37,6 +37,7 @@ fn main() {
   confirm((small.p_value - 0.05).abs() < 0.001, "the p-value approaches the exact one")
 
   run_grouped(stream, rows)
+  run_incomplete(stream, rows)
 }
 
 fn run_grouped(stream: Stream, rows: [F64]) {
@@ -68,4 +69,15 @@ fn run_grouped(stream: Stream, rows: [F64]) {
   // One of the 8 ways to swap three pairs is this extreme.
   few = resample.paired_test(stream, rows[..3], rows[3..6], mean_difference, :less, 1_000_000)
   confirm((few.p_value - 0.125).abs() < 0.0015, "the paired p-value approaches the exact one")
+}
+
+fn run_incomplete(stream: Stream, rows: [F64]) {
+  // Half of the pairs lack a first measurement, a third lack a second, and a third are complete.
+  first: List<F64?> = List.filled_by(500_000, i => if i % 2 == 0 { none } else { rows[i] })
+  second: List<F64?> = List.filled_by(500_000, i => if i % 3 == 0 { none } else { rows[i] + 1.0 })
+  pairs = resample.complete_pairs_test(stream, first, second, mean_difference, :less, 9)
+  confirm(pairs.pairs_used == 166_667, "the complete pairs are used")
+  confirm(pairs.left_out.size == 333_333, "the other pairs are reported")
+  confirm((pairs.observed + 1.0).abs() < 1e-9, "each row stays with its partner")
+  confirm(pairs.p_value == 0.1, "no shuffle of the complete pairs is as extreme")
 }
