@@ -37,6 +37,7 @@ demo/main.stet is a program like this one.
 | One sample | `bootstrap_interval` | `permutation_test`, for a trend or a correlation |
 | Two unrelated groups, such as treated and control | `two_sample_interval` | `two_sample_test` |
 | Pairs, such as one person measured twice | `bootstrap_interval`, with each pair as one row | `paired_test` |
+| Pairs with some measurements missing | `bootstrap_interval`, with each complete pair as one row | `complete_pairs_test` |
 | Groups that were sampled separately, such as sites | `grouped_interval` | `permutation_test` of all the rows, for whether the groups differ |
 | An experiment that was randomized within blocks | `grouped_interval`, with a group for each treatment in each block | `within_groups_test`, with a group for each block |
 
@@ -72,6 +73,31 @@ fn main() {
 - **Very small groups make a grouped interval too narrow,** and a two-sample interval too. A group is only resampled from its own rows, so the variance of its mean comes out (size − 1) / size of the usual estimate, and a group of one row adds none. Having many such groups doesn't help.
 - **In a test within groups, a row's position stands for its treatment.** For instance, list each block's treated rows first, and have the statistic total those. One that ignores the order, such as a difference between the groups' means, is the same for every shuffle.
 
+### Missing measurements
+
+Write `none` for a missing measurement, so that both lists keep a place for everyone. `complete_pairs_test` leaves out each pair that lacks either measurement, tests the rest and says which it left out.
+
+```stet
+import stats/resample { Stream }
+
+fn mean(values: [F64]) -> F64 { values.sum() / F64(values.size) }
+
+fn main() {
+  // The blood pressure of eight patients, two of whom missed a visit.
+  before: List<F64?> = [142.0, 138.0, none, 150.0, 129.0, 161.0, 135.0, 147.0]
+  after: List<F64?> = [136.0, 139.0, 144.0, 141.0, 130.0, 149.0, none, 140.0]
+  stream = Stream.new(2027).child("clinic")
+  drop = resample.complete_pairs_test(stream, before, after, (a, b) => mean(a) - mean(b))
+  Console.print("p = {drop.p_value} ({drop.path})")  // p = 0.1338 (2027/clinic)
+  Console.print("{drop.pairs_used} pairs used, {drop.left_out} left out")  // 6 pairs used, [2, 6] left out
+}
+```
+
+- **Leaving pairs out can bias a study** when the reason that they're missing is related to the outcome, as when the patients who got worse stop coming. The test can't detect that, so report how many were left out, and why.
+- The statistic gets two plain lists of the complete pairs, in your order. `left_out` has the other pairs' positions, counting from 0, in rising order.
+- A NaN is a value like any other, and isn't taken as missing.
+- **Keep the gaps to repeat a result.** Each pair keeps its position, so leaving one out or filling it in later never shifts the draws of another. Pruning the lists by hand renumbers the pairs after a gap, so `paired_test` then gives the same `observed`, but its p-value can differ by chance.
+
 ## Calls
 
 | Call | What it returns |
@@ -91,6 +117,7 @@ fn main() {
 | `within_groups_test(stream, groups, statistic)` | A p-value for whether the rows' order within their groups matters |
 | `two_sample_interval(stream, first, second, statistic)` | A percentile interval for a statistic that compares two groups |
 | `paired_test(stream, first, second, statistic)` | A p-value for whether `first[i]` and `second[i]` differ |
+| `complete_pairs_test(stream, first, second, statistic)` | The same for lists with missing entries, with `pairs_used` and the positions `left_out` |
 | `from_entropy()` | A stream that the system seeds (see below) |
 
 - **Give each analysis a child of its own.** Resampling doesn't advance a stream, so two analyses of one stream use the same draws. If you bootstrap two groups yourself, give each group a child too, as the grouped calls do, or their rows are picked in step and the interval can be far too narrow.
@@ -105,7 +132,7 @@ fn main() {
 - **That rule can give a wrong p-value, with no warning,** in two cases:
   - Statistics that differ by less than a billionth of the scale all tie, so the p-value is too large. That happens to a total of timestamps, or to a likelihood that spans many powers of ten. Subtract the offset, take the logarithm, or pass 0.0.
   - A statistic that's zero on paper for every shuffle, such as a covariance with a constant column, is ranked by its rounding error, and can look highly significant. A larger tolerance doesn't help, so have the statistic round its own answer.
-- Intervals and tests fail with a `Problem` if the dataset or a group is empty, if a statistic is NaN, or if there are too few replicates for the level. They also fail if there are no groups or no pairs, or if paired lists differ in size.
+- Intervals and tests fail with a `Problem` if the dataset or a group is empty, if a statistic is NaN, or if there are too few replicates for the level. They also fail if there are no groups or no complete pairs, or if paired lists differ in size, with missing entries counted.
 - Two groups with the same name would be drawn in step, so even a single resample of them fails. A single resample of an empty group, or of no groups, is empty.
 
 ## Entropy, and banning it
@@ -144,6 +171,7 @@ This is enough to repeat a result in another language.
 - In grouped bootstrap or grouped shuffle r, each group gets bootstrap or shuffle r of its rows, on the child of its name. So on `2027`, bootstrap 0 of `south side` draws from `2027/south%20side/bootstrap-0`.
 - A two-sample interval is the grouped interval of two groups named `first` and `second`.
 - A paired test is a test within groups. Pair i is a group named i in decimal, from `0`, which holds the first list's row and then the second's. After a shuffle, its leading row goes to the first list and the other to the second.
+- A test of complete pairs is that test without the groups of the incomplete pairs. The others aren't renumbered, so if pair 1 of three is left out, the groups are named `0` and `2`.
 
 ## What's proved
 
@@ -165,12 +193,17 @@ This is enough to repeat a result in another language.
 - A grouped resample fails if two groups have the same name, and never otherwise.
 - A two-sample interval and a paired test name and draw their groups as described above, and a paired test never splits a pair.
 
+**Missing measurements**
+- Each pair is either used whole or reported as left out. The pairs that are tested are exactly the complete ones, in order, each named by its position in the caller's lists and drawn as described above. `pairs_used` counts them, and `left_out` has exactly the other positions, in rising order.
+- A measurement whose partner is missing never affects the result.
+- With nothing missing, the test gives exactly `paired_test`'s answer, and is refused just when that is.
+
 **Intervals and p-values,** with groups or without
 - A p-value is exactly what the formula and the rule for ties above give for its `distribution`, with the caller's alternative and tolerance. The edges of a tie are rounded as floats are. It's at least 1 / (permutations + 1), and at most 1.
 - A tolerance never makes a p-value smaller than comparing exactly would, and 0.0 does compare exactly.
 - An interval's ends are in order, and are the k-th smallest and k-th largest values in its `distribution`. At most (1 − level) / 2 of the values lie beyond each end.
 - A result reports the level or the alternative that it was given.
-- A call fails if the dataset or a group is empty, there are no groups or no pairs, two groups have the same name, paired lists differ in size, a statistic fails or is NaN, or there are too few replicates for the level, and never otherwise.
+- A call fails if the dataset or a group is empty, there are no groups or no complete pairs, two groups have the same name, paired lists differ in size, a statistic fails or is NaN, or there are too few replicates for the level, and never otherwise.
 
 The compiler also checks that no call but `from_entropy` uses a port, unless your statistic does.
 
@@ -184,7 +217,7 @@ The compiler also checks that no call but `from_entropy` uses a port, unless you
 ## What's only tested
 
 - That draws, resamples, an interval and p-values equal fixed values from a separate implementation in Python, and that resamples of up to 70,000 rows follow the recipe above. This is what keeps them the same from one release to the next.
-- That the grouped resamples and analyses equal fixed values from the package's owner, and that the two example programs above print what they say.
+- That the grouped resamples and analyses equal fixed values from the package's owner, and that the three example programs above print what they say.
 - The defaults of every option.
 - That similar paths give different draws.
 - That resamples are evenly spread, that every order of a shuffle is equally likely, and that intervals cover and tests reject about as often as they should. Of the analyses with groups, that's tried for the two-sample interval and the paired test.

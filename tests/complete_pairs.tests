@@ -59,6 +59,15 @@ test "overwhelming evidence from complete pairs gives the smallest p-value, and 
   expect outcome.pairs_used == 40 and outcome.left_out == [40, 41]
 }
 
+// This value comes from a separate implementation in Python. Renumbering the pairs gives 0.1264.
+test "a test with gaps before complete pairs is the same in every release" {
+  first: List<F64?> = [142.0, 138.0, none, 150.0, 129.0, 161.0, 135.0, 147.0]
+  second: List<F64?> = [136.0, 139.0, 144.0, 141.0, 130.0, 149.0, none, 140.0]
+  stream = Stream.new(2027).child("clinic")
+  outcome = resample.complete_pairs_test(stream, first, second, mean_difference)
+  expect outcome.p_value == 0.1338 and outcome.left_out == [2, 6]
+}
+
 // This follows README.md's recipe, with gaps anywhere. Each list has its own bits of the statistic,
 // so that it shows where every row went.
 test "pair i is shuffled on the child named i, whichever others are left out" (
