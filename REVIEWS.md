@@ -1,0 +1,36 @@
+# Reviews
+
+## 2027-01-07, at 85afa13
+
+No wrong answer, lost data or panic was found. There's one bug, and it's only about speed.
+
+### Bug: a large paired test takes minutes where seconds would do
+
+- **Input.** `paired_test` of 20,000 pairs, with `first[i] = i % 97` and `second[i] = first[i] + i % 3 − 1` as F64s. The statistic is the first mean less the second, the options are the defaults, and the program is built by `stet build`.
+- **Right answer.** The same result in well under a minute. A plain loop in Stet that follows README.md's recipe, with one SHA-256 for each pair in each shuffle, gave an identical `distribution` in the times below.
+- **What it did.** It took five or six times as long as that loop, and longer with longer names. `two_sample_test` takes 2 s on the same lists.
+
+| Path | `paired_test` | The plain loop |
+|-|-|-|
+| `2027/sleep` | 101 s | 21 s |
+| `2027/Statistics%20101/Zo%C3%AB%20M%C3%BCller/homework%203/blood%20pressure` | 219 s | 34 s |
+
+`complete_pairs_test` took 109 s on the first path. The time is in proportion to the number of pairs, so 1,000 take 5 s. Many small groups cost about as much: `grouped_interval` of 2,000 groups of two rows took 13 s.
+
+### For the owner to decide
+
+These all follow README.md, so they aren't bugs, but each could hurt a user. The path is `2027` unless another is given.
+
+1. **The rule for ties misleads in a third case, and README.md names only two.** If the statistic is zero on paper for most shuffles and the values are in the hundreds of millions, ties are lost and the p-value is too small. Take (680000000.1, x, x, x) against (x, x, x, 680000000.1), where x is 983000000.3. `two_sample_test` of the difference of means, for `:greater`, gives p = 0.3179. The same data in millions or in whole tenths gives 0.7895, and so does a tolerance of 1e-3. Should README.md warn of it?
+2. **The two cases that it names are real,** though the owner has settled the rule. A total of timestamps gave p = 1 where comparing exactly gives 0.0241, and a covariance with a constant column gave 0.0002 where 1 is right.
+3. **Pruning incomplete pairs by hand changes the p-value.** README.md's example on `2027/clinic` gives 0.1338 with its gaps and 0.1264 without, so a grader needs the lists with their gaps. This is NOTES.md's open question.
+4. **An interval can have no width, with no warning.** `two_sample_interval` of (24) and (22) gives 2 to 2. So does bootstrapping (24, 31, 28, 35, 27) and (22, 29, 26, 33, 25) by hand on one stream, where `two_sample_interval` gives −2.6 to 6.6.
+5. **A statistic that reads the clock doesn't repeat from its path.** The owner has settled that it may read it.
+
+### What was tried
+
+- All eight analyses, from a program that adds the package, against a model in Python written from README.md. All 3,000 cases agreed. They had many ties, gaps anywhere, groups of one row, counts at the edge of a level, the least and greatest seeds, and names such as an empty one, `a/b`, `%41`, `bootstrap-0` and ones with a NUL or a line break. Each stream was read back from its printed path.
+- Damaged paths, levels of 0.000001 and 0.999999, an infinite statistic, the largest bound and replicate number, and five million resamples.
+- Incomplete pairs of records, Strs and Bools, in a caller that was released with `must only panic explicitly`.
+- Getting entropy under README.md's ban and its `main`: by a named import, a passed function, a constant, a field's default, a race and a Set's order. Each was refused or gave the same output twice.
+- Two slips in a copy, to see what the claims permit: a shuffle that always swaps a pair, and a bootstrap whose replicates are all alike. All 149 claims were still proved, so only tests cover how the draws are made.
