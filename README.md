@@ -191,10 +191,12 @@ This is enough to repeat a result in another language.
 - A row never leaves its group. A grouped bootstrap keeps each group's size and picks only that group's rows, and a grouped shuffle keeps exactly each group's values, with the same counts. Both keep the groups' order and names.
 - Each group gets exactly the bootstrap or shuffle of its rows on the child of its name. So adding, removing, reordering or changing other groups never shifts its draws.
 - A grouped resample fails if two groups have the same name, and never otherwise.
-- A two-sample interval and a paired test name and draw their groups as described above, and a paired test never splits a pair.
+- A two-sample interval bootstraps its lists as groups named `first` and `second`.
+- A paired test shuffles each pair as a group that's named by its position, and never splits a pair.
 
 **Missing measurements**
-- Each pair is either used whole or reported as left out. The pairs that are tested are exactly the complete ones, in order, each named by its position in the caller's lists and drawn as described above. `pairs_used` counts them, and `left_out` has exactly the other positions, in rising order.
+- Each pair is either used whole or reported as left out. `pairs_used` counts the complete pairs, and `left_out` has exactly the other positions, in rising order.
+- The pairs that are tested are exactly the complete ones, in order. Each is shuffled as a group that's named by its position in the caller's lists.
 - A measurement whose partner is missing never affects the result.
 - With nothing missing, the test gives exactly `paired_test`'s answer, and is refused just when that is.
 
@@ -208,10 +210,10 @@ This is enough to repeat a result in another language.
 The compiler also checks that no call but `from_entropy` uses a port, unless your statistic does.
 
 ### Where the proofs stop
-- They're about calls that return. That rejection ever ends isn't proved, though more than half of all raw values are accepted.
+- They don't say that a shuffle is fair, that replicates differ from one another, or that the draws follow the recipe in "How draws are made". Intervals and p-values rely on all three, which are only tested.
+- They're about calls that return. It isn't proved that a bounded draw ever stops drawing again, though it accepts more than half of all raw values.
 - They take a statistic to give the same answer for the same rows. One that reads the clock or draws random numbers may not repeat.
-- They're proved for rows of F64, except that "never splits a pair" is proved for Int. Those about a single resample are also proved for Text, and those about a single call without named groups or pairs for Int. Other types of row run the same code.
-- A statistic that can fail is only covered for a single call of `bootstrap_interval`, `permutation_test` or `two_sample_test` on rows of Int.
+- They're for rows of F64 and a statistic that can't fail, except that "never splits a pair" is for rows of Int. Only some are also proved for Int, for Text or for a statistic that can fail, though the code that runs is the same.
 - They compare calls within one release, and say nothing of how random SHA-256 and xoshiro256\*\* are.
 
 ## What's only tested
