@@ -38,7 +38,7 @@ demo/main.stet is a program like this one.
 | Two unrelated groups, such as treated and control | `two_sample_interval` | `two_sample_test` |
 | Pairs, such as one person measured twice | `bootstrap_interval`, with each pair as one row | `paired_test` |
 | Pairs with some measurements missing | `bootstrap_interval`, with each complete pair as one row | `complete_pairs_test` |
-| Groups that were sampled separately, such as sites | `grouped_interval` | `permutation_test` of all the rows, for whether the groups differ |
+| Groups that were sampled separately, such as sites | `grouped_interval` | `permutation_test` of all the rows, for whether the groups differ. [Pass `:greater`](#whether-several-groups-differ) with F, a sum of squares or chi-square |
 | An experiment that was randomized within blocks | `grouped_interval`, with a group for each treatment in each block | `within_groups_test`, with a group for each block |
 
 ```stet
@@ -72,6 +72,37 @@ fn main() {
 - **Keep pairs together.** `two_sample_test` gives p = 0.0838 for the sleep data, since the differences between people hide the effect. An interval for paired data comes from `bootstrap_interval` with each pair as one row, and not from `two_sample_interval` or a group for each pair.
 - **Very small groups make a grouped interval too narrow,** and a two-sample interval too. A group is only resampled from its own rows, so the variance of its mean comes out (size − 1) / size of the usual estimate, and a group of one row adds none. Having many such groups doesn't help.
 - **In a test within groups, a row's position stands for its treatment.** For instance, list each block's treated rows first, and have the statistic total those. One that ignores the order, such as a difference between the groups' means, is the same for every shuffle.
+
+### Whether several groups differ
+
+**A statistic that's only evidence when it's large needs `:greater`.** That's so of F, a sum of squares and chi-square. The default is two-sided, which counts an unusually small statistic as evidence too. So it can report that groups with equal means differ, and it gives groups that do differ twice the right p-value.
+
+```stet
+import stats/resample { Stream }
+
+fn mean(values: [F64]) -> F64 { values.sum() / F64(values.size) }
+
+// The sum of squares between groups, where each five rows are a group.
+fn between_groups(rows: [F64]) -> F64 {
+  overall = mean(rows)
+  rows.chunks(5).map(group => 5.0 * (mean(group) - overall).powi(2)).sum()
+}
+
+fn main() {
+  // Three sites, whose means are all 26.
+  north = [21.0, 34.0, 27.0, 30.0, 18.0]
+  south = [25.0, 33.0, 19.0, 29.0, 24.0]
+  west = [36.0, 20.0, 26.0, 17.0, 31.0]
+  rows = north[..] + south[..] + west[..]
+
+  right = resample.permutation_test(Stream.new(2027), rows, between_groups, alternative: :greater)
+  Console.print("p = {right.p_value} ({right.path})")  // p = 1 (2027)
+
+  // Don't do this. The two-sided default takes the means' being so alike for a difference.
+  wrong = resample.permutation_test(Stream.new(2027), rows, between_groups)
+  Console.print("p = {wrong.p_value} ({wrong.path})")  // p = 0.0028 (2027)
+}
+```
 
 ### Missing measurements
 
@@ -219,7 +250,7 @@ The compiler also checks that no call but `from_entropy` uses a port, unless you
 ## What's only tested
 
 - That draws, resamples, an interval and p-values equal fixed values from a separate implementation in Python, and that resamples of up to 70,000 rows follow the recipe above. This is what keeps them the same from one release to the next.
-- That the grouped resamples and analyses equal fixed values from the package's owner, and that the three example programs above print what they say.
+- That the grouped resamples and analyses equal fixed values from the package's owner, and that the four example programs above print what they say.
 - The defaults of every option.
 - That similar paths give different draws.
 - That resamples are evenly spread, that every order of a shuffle is equally likely, and that intervals cover and tests reject about as often as they should. Of the analyses with groups, that's tried for the two-sample interval and the paired test.

@@ -91,6 +91,30 @@ test "each shuffle can be drawn alone, and more of them don't shift it" (seed: u
   expect resample.permutation_test(stream, control, trend, permutations: 20).distribution == alone
 }
 
+// The sum of squares between groups, where each five rows are a group.
+fn between_groups(rows: [F64]) -> F64 {
+  overall = mean(rows)
+  rows.chunks(5).map(group => 5.0 * (mean(group) - overall).powi(2)).sum()
+}
+
+fn p_between_groups(rows: [Int], alternative: Alternative) -> F64 {
+  values = rows.map(row => F64(row))
+  resample.permutation_test(Stream.new(2027), values, between_groups, alternative).p_value
+}
+
+// These two are why README.md says that a sum of squares needs :greater.
+test "groups with equal means look different to a two-sided test, and not to :greater" {
+  rows = [21, 34, 27, 30, 18, 25, 33, 19, 29, 24, 36, 20, 26, 17, 31]
+  expect p_between_groups(rows, :greater) == 1.0
+  expect p_between_groups(rows, :two_sided) == 0.0028
+}
+
+test "groups with unequal means get twice the right p-value from a two-sided test" {
+  rows = [21, 24, 27, 20, 18, 25, 33, 22, 29, 24, 36, 23, 26, 27, 31]
+  expect p_between_groups(rows, :greater) == 0.0865
+  expect p_between_groups(rows, :two_sided) == 0.173
+}
+
 test "overwhelming evidence gives the smallest p-value, and not zero" {
   rising = List.filled_by(30, i => F64(i))
   expect resample.permutation_test(Stream.new(1), rising, trend, :greater, 99).p_value == 0.01
