@@ -160,9 +160,12 @@ fn main() {
 - An interval runs from the k-th smallest statistic to the k-th largest, where k is (replicates + 1) × (1 − level) / 2, rounded down. A level has up to six decimal places.
 - The tests' options are `alternative: :two_sided` (or `:greater` or `:less`), `permutations: 9999` and `tie_tolerance: 1e-9`. A one-sided p-value is (1 + the shuffles that are at least as extreme) / (permutations + 1). A two-sided one is twice the smaller of those, and at most 1.
 - So that ordinary rounding doesn't break a tie, a shuffle's statistic ties with the observed one if they differ by at most `tie_tolerance` times a scale. That's the greatest of the observed one's size, the shuffled ones' median size, and their largest size capped at 1. Only finite statistics have a size, and the median of an even number is the greater of the middle two. Pass 0.0 to compare exactly, or a larger tolerance if your statistic loses more than six digits to rounding.
-- **That rule can give a wrong p-value, with no warning,** in two cases:
+- **That rule can give a wrong p-value, with no warning,** in three cases:
   - Statistics that differ by less than a billionth of the scale all tie, so the p-value is too large. That happens to a total of timestamps, or to a likelihood that spans many powers of ten. Subtract the offset, take the logarithm, or pass 0.0.
   - A statistic that's zero on paper for every shuffle, such as a covariance with a constant column, is ranked by its rounding error, and can look highly significant. A larger tolerance doesn't help, so have the statistic round its own answer.
+  - If your values are over about a million times the scale, rounding can split ties, even in a plain difference of means, so the p-value is too small. To recognize it, look for values in `distribution` that equal `observed` on paper but not in their later digits. Work in whole units, such as cents or millionths of a degree, which add up exactly. Or pass a larger tolerance, though not one so large that it ties statistics that really differ. Two kinds of data with decimals are at risk:
+    - Values that share their first six digits or more, such as latitudes of 51.500004 and 51.500005. One such test gives p = 0.046, where whole millionths or a tolerance of 1e-6 give the right 0.0718.
+    - Values in the millions or above, such as 983,000,000.3, with so many repeats that most shuffles' statistic is zero on paper, which leaves a scale of 1. One such test gives p = 0.3179, where whole tenths or a tolerance of 1e-3 give the right 0.7895.
 - Intervals and tests fail with a `Problem` if the dataset or a group is empty, if a statistic is NaN, or if there are too few replicates for the level. They also fail if there are no groups or no complete pairs, or if paired lists differ in size, with missing entries counted.
 - Two groups with the same name would be drawn in step, so even a single resample of them fails. A single resample of an empty group, or of no groups, is empty.
 

@@ -151,7 +151,7 @@ test "ties survive rounding when most shuffles have a difference of zero" {
   expect outcome.p_value == 40.0 / 51.0
 }
 
-// These two are README.md's cases where the default tolerance misleads, each with its remedy.
+// These four are README.md's cases where the default tolerance misleads, each with its remedy.
 test "totals of timestamps tie falsely, unless they're compared exactly or the offset is removed" {
   stream = Stream.new(2027)
   late = treated.map(value => value + 1.8e12)
@@ -185,6 +185,45 @@ test "a statistic that's all rounding error looks significant, unless it rounds 
     column,
     rows => (covariance_with_constant(rows) * 1e9).round() / 1e9,
   ).p_value == 1.0
+}
+
+fn p_of_means(
+  first: [F64],
+  second: [F64],
+  alternative: Alternative,
+  tolerance: TieTolerance = resample.default_tie_tolerance,
+) -> F64 {
+  stream = Stream.new(2027)
+  resample.two_sample_test(
+    stream,
+    first,
+    second,
+    mean_difference,
+    alternative,
+    9999,
+    tolerance,
+  ).p_value
+}
+
+test "latitudes lose their ties, unless they're in whole units or the tolerance is larger" {
+  first = [51.500004, 51.500004, 51.500004, 51.500005, 51.500004, 51.500005]
+  second = [51.500004, 51.500001, 51.500003, 51.500003, 51.500004, 51.500004]
+  expect p_of_means(first, second, :two_sided) == 0.046
+  expect p_of_means(first, second, :two_sided, 1e-6) == 0.0718
+
+  offset = each(0.0, 51_500_000.0)
+  whole_first = [4.0, 4.0, 4.0, 5.0, 4.0, 5.0].map(n => offset + n)
+  whole_second = [4.0, 1.0, 3.0, 3.0, 4.0, 4.0].map(n => offset + n)
+  expect p_of_means(whole_first, whole_second, :two_sided) == 0.0718
+}
+
+test "large amounts that repeat lose their ties, and have the same remedies" {
+  amounts = [680_000_000.1, 983_000_000.3, 983_000_000.3, 983_000_000.3]
+  expect p_of_means(amounts, amounts.reversed(), :greater) == 0.3179
+  expect p_of_means(amounts, amounts.reversed(), :greater, 1e-3) == 0.7895
+
+  tenths = amounts.map(amount => (10.0 * amount).round())
+  expect p_of_means(tenths, tenths.reversed(), :greater) == 0.7895
 }
 
 // 50 are expected, with a standard deviation of 7.
