@@ -73,19 +73,26 @@ pub fn grouped_interval<T: Copy, E>(
   level: Level = 0.95,
   replicates: Count = 9999,
 ) -> Interval fails Problem | E uses nothing {
-  claim succeeds
-    == (can_be_analyzed(groups)
-      and percentile.is_enough(replicates, level)
-      and statistic(groups) returns own
-      and not own.is_nan()
-      and every n in 0..replicates {
-        statistic(grouped_bootstrap(stream, groups, n).values) returns value and not value.is_nan()
-      })
+  spec is_usable = can_be_analyzed(groups)
+    and percentile.is_enough(replicates, level)
+    and statistic(groups) returns own
+    and not own.is_nan()
 
-  claim if succeeds {
-    result.path == stream.path and result.level == level and result.distribution.size == replicates
+  claim if fails and is_usable and every n in 0..replicates {
+    statistic(grouped_bootstrap(stream, groups, n).values) returns _
+  } {
+    any nans: List<Size> {
+      are_too_many(nans, replicates, level) and every n in nans {
+        statistic(grouped_bootstrap(stream, groups, n).values) returns value and value.is_nan()
+      }
+    }
   }
 
+  claim if succeeds {
+    is_usable and result.path == stream.path and result.level == level
+  }
+
+  claim if succeeds { result.has_replicates(replicates) }
   claim if succeeds {
     result.low <= result.high
       and percentile.is_central(result.low, result.high, result.distribution, level)
@@ -93,8 +100,8 @@ pub fn grouped_interval<T: Copy, E>(
   }
 
   claim if succeeds {
-    identical(result.observed, statistic(groups)) and every n, value in result.distribution {
-      identical(value, statistic(grouped_bootstrap(stream, groups, n).values))
+    identical(result.observed, statistic(groups)) and every n in 0..replicates {
+      result.accounts_for(n, statistic(grouped_bootstrap(stream, groups, n).values))
     }
   }
 
@@ -117,22 +124,31 @@ pub fn two_sample_interval<T: Copy, E>(
   level: Level = 0.95,
   replicates: Count = 9999,
 ) -> Interval fails Problem | E uses nothing {
-  claim succeeds
-    == (not first.is_empty()
-      and not second.is_empty()
-      and percentile.is_enough(replicates, level)
-      and statistic(first, second) returns own
-      and not own.is_nan()
-      and every n in 0..replicates {
+  spec is_usable = not first.is_empty()
+    and not second.is_empty()
+    and percentile.is_enough(replicates, level)
+    and statistic(first, second) returns own
+    and not own.is_nan()
+
+  claim if fails and is_usable and every n in 0..replicates {
+    one = bootstrap(stream.child("first"), first, n).values
+    other = bootstrap(stream.child("second"), second, n).values
+    statistic(one, other) returns _
+  } {
+    any nans: List<Size> {
+      are_too_many(nans, replicates, level) and every n in nans {
         one = bootstrap(stream.child("first"), first, n).values
         other = bootstrap(stream.child("second"), second, n).values
-        statistic(one, other) returns value and not value.is_nan()
-      })
-
-  claim if succeeds {
-    result.path == stream.path and result.level == level and result.distribution.size == replicates
+        statistic(one, other) returns value and value.is_nan()
+      }
+    }
   }
 
+  claim if succeeds {
+    is_usable and result.path == stream.path and result.level == level
+  }
+
+  claim if succeeds { result.has_replicates(replicates) }
   claim if succeeds {
     result.low <= result.high
       and percentile.is_central(result.low, result.high, result.distribution, level)
@@ -140,10 +156,10 @@ pub fn two_sample_interval<T: Copy, E>(
   }
 
   claim if succeeds {
-    identical(result.observed, statistic(first, second)) and every n, value in result.distribution {
+    identical(result.observed, statistic(first, second)) and every n in 0..replicates {
       one = bootstrap(stream.child("first"), first, n).values
       other = bootstrap(stream.child("second"), second, n).values
-      identical(value, statistic(one, other))
+      result.accounts_for(n, statistic(one, other))
     }
   }
 

@@ -113,8 +113,9 @@ pub data Interval {
   low: F64,
   high: F64,
   level: Level,
-  distribution: List<F64>,  // The statistic of each resample, by its replicate number.
+  distribution: List<F64>,  // The statistic of each resample that wasn't left out, in order.
   path: SeedPath,
+  left_out: List<Size> = [],  // The replicates whose statistic is NaN, from 0, in rising order.
 }
 
 // Returns a percentile interval for a statistic, from `bootstrap`'s first `replicates` resamples.
@@ -125,19 +126,27 @@ pub fn bootstrap_interval<T: Copy, E>(
   level: Level = 0.95,
   replicates: Count = 9999,
 ) -> Interval fails Problem | E uses nothing {
-  claim succeeds
-    == (not dataset.is_empty()
-      and percentile.is_enough(replicates, level)
-      and statistic(dataset) returns own
-      and not own.is_nan()
-      and every n in 0..replicates {
-        statistic(bootstrap(stream, dataset, n).values) returns value and not value.is_nan()
-      })
+  spec is_usable = not dataset.is_empty()
+    and percentile.is_enough(replicates, level)
+    and statistic(dataset) returns own
+    and not own.is_nan()
 
-  claim if succeeds {
-    result.path == stream.path and result.level == level and result.distribution.size == replicates
+  // Usable data is only refused for a statistic that fails, or for having too few that can be kept.
+  claim if fails
+      and is_usable
+      and every n in 0..replicates { statistic(bootstrap(stream, dataset, n).values) returns _ } {
+    any nans: List<Size> {
+      are_too_many(nans, replicates, level) and every n in nans {
+        statistic(bootstrap(stream, dataset, n).values) returns value and value.is_nan()
+      }
+    }
   }
 
+  claim if succeeds {
+    is_usable and result.path == stream.path and result.level == level
+  }
+
+  claim if succeeds { result.has_replicates(replicates) }
   claim if succeeds {
     result.low <= result.high
       and percentile.is_central(result.low, result.high, result.distribution, level)
@@ -145,8 +154,8 @@ pub fn bootstrap_interval<T: Copy, E>(
   }
 
   claim if succeeds {
-    identical(result.observed, statistic(dataset)) and every n, value in result.distribution {
-      identical(value, statistic(bootstrap(stream, dataset, n).values))
+    identical(result.observed, statistic(dataset)) and every n in 0..replicates {
+      result.accounts_for(n, statistic(bootstrap(stream, dataset, n).values))
     }
   }
 
@@ -286,4 +295,42 @@ fn distribution_of<E>(count: Count, statistic_of: readonly fn(Size) -> F64 fails
   }
 
   distribution
+}
+
+// An interval can do without 1 in 100 of its replicates, if the rest are enough for its level.
+spec fn can_leave_out(replicates: Int, level: Level, nans: Int) -> Bool {
+  100 * nans <= replicates and percentile.is_enough(replicates - nans, level)
+}
+
+// These are replicates' numbers in rising order, so none is there twice.
+spec fn are_replicates(numbers: [Size], replicates: Int) -> Bool {
+  every n in numbers { n < replicates }
+    and every k in 1..numbers.size { numbers[k - 1] < numbers[k] }
+}
+
+spec fn are_too_many(nans: [Size], replicates: Int, level: Level) -> Bool {
+  opaque
+
+  claim if result {
+    every n in nans { n < replicates }
+  }
+
+  are_replicates(nans, replicates) and not can_leave_out(replicates, level, nans.size)
+}
+
+// The interval reports on this many replicates, and doesn't leave out too many of them.
+spec fn Interval.has_replicates(self, replicates: Int) -> Bool {
+  @distribution.size + @left_out.size == replicates
+    and are_replicates(@left_out, replicates)
+    and can_leave_out(replicates, @level, @left_out.size)
+}
+
+// The replicate is left out just if its statistic is NaN. Otherwise the statistic is in the
+// distribution, after those of the earlier replicates that were kept.
+spec fn Interval.accounts_for(self, replicate: Int, statistic: F64) -> Bool {
+  opaque
+
+  at = replicate - @left_out.count(n => n < replicate)
+  @left_out.has(replicate) == statistic.is_nan()
+    and (statistic.is_nan() or identical(@distribution.get(at), some(statistic)))
 }
