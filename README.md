@@ -129,6 +129,15 @@ fn main() {
 - A NaN is a value like any other, and isn't taken as missing.
 - **Keep the gaps to repeat a result.** Each pair keeps its position, so leaving one out or filling it in later never shifts the draws of another. Pruning the lists by hand renumbers the pairs after a gap, so `paired_test` then gives the same `observed`, but its p-value can differ by chance.
 
+### Replicates whose statistic is NaN
+
+A statistic can be undefined for a few resamples, as a correlation is for one that repeats a single row. Every kind of interval leaves those replicates out, and says which they were. For one correlation of six rows, `left_out` is `[5272, 7616, 8076]`, and `distribution` has the other 9,996 statistics.
+
+- A replicate whose statistic is NaN isn't drawn again. `left_out` has their numbers, counting from 0, in rising order, and `distribution` has the other replicates' statistics, in order. The ends are ranked among those that were kept.
+- **At most 1 in 100 can be left out.** If more are NaN, or if leaving them out leaves too few for the level, the call fails with the first NaN replicate's number. Near that limit, the path can still decide whether a call is refused, so use more rows or another statistic.
+- **Report how many were left out,** which is `left_out.size`, since the interval only describes the resamples for which the statistic is defined.
+- Only a replicate's NaN is left out. An infinite statistic is ranked, a NaN for the dataset itself is refused, and a statistic's own failure fails the call. Tests refuse any NaN.
+
 ## Calls
 
 | Call | What it returns |
@@ -156,8 +165,8 @@ fn main() {
 - Rows can be of any type that can be copied. A statistic returns an F64, and can read its resample but not change it. If it fails, so does the call.
 - **A statistic may log or read the clock.** If its answer depends on the clock or on random numbers, the seed path won't reproduce the result.
 - Every interval has the same options, and so has every test.
-- Intervals and tests also return the `observed` statistic, and the `distribution` of every replicate's, for a histogram.
-- An interval runs from the k-th smallest statistic to the k-th largest, where k is (replicates + 1) × (1 − level) / 2, rounded down. A level has up to six decimal places.
+- Intervals and tests also return the `observed` statistic, and the `distribution` of every replicate's, for a histogram. An interval's doesn't have the NaNs that it left out.
+- An interval runs from the k-th smallest statistic to the k-th largest, where k is (the replicates that were kept + 1) × (1 − level) / 2, rounded down. A level has up to six decimal places.
 - The tests' options are `alternative: :two_sided` (or `:greater` or `:less`), `permutations: 9999` and `tie_tolerance: 1e-9`. A one-sided p-value is (1 + the shuffles that are at least as extreme) / (permutations + 1). A two-sided one is twice the smaller of those, and at most 1.
 - So that ordinary rounding doesn't break a tie, a shuffle's statistic ties with the observed one if they differ by at most `tie_tolerance` times a scale. That's the greatest of the observed one's size, the shuffled ones' median size, and their largest size capped at 1. Only finite statistics have a size, and the median of an even number is the greater of the middle two. Pass 0.0 to compare exactly, or a larger tolerance if your statistic loses more than six digits to rounding.
 - **That rule can give a wrong p-value, with no warning,** in three cases:
@@ -166,7 +175,7 @@ fn main() {
   - If your values are over about a million times the scale, rounding can split ties, even in a plain difference of means, so the p-value is too small. To recognize it, look for values in `distribution` that equal `observed` on paper but not in their later digits. Work in whole units, such as cents or millionths of a degree, which add up exactly. Or pass a larger tolerance, though not one so large that it ties statistics that really differ. Two kinds of data with decimals are at risk:
     - Values that share their first six digits or more, such as latitudes of 51.500004 and 51.500005. One such test gives p = 0.046, where whole millionths or a tolerance of 1e-6 give the right 0.0718.
     - Values in the millions or above, such as 983,000,000.3, with so many repeats that most shuffles' statistic is zero on paper, which leaves a scale of 1. One such test gives p = 0.3179, where whole tenths or a tolerance of 1e-3 give the right 0.7895.
-- Intervals and tests fail with a `Problem` if the dataset or a group is empty, if a statistic is NaN, or if there are too few replicates for the level. They also fail if there are no groups or no complete pairs, or if paired lists differ in size, with missing entries counted.
+- Intervals and tests fail with a `Problem` if the dataset or a group is empty, if a statistic is NaN and can't be left out, or if there are too few replicates for the level. They also fail if there are no groups or no complete pairs, or if paired lists differ in size, with missing entries counted.
 - Two groups with the same name would be drawn in step, so even a single resample of them fails. A single resample of an empty group, or of no groups, is empty.
 
 ## Entropy, and banning it

@@ -105,13 +105,9 @@ pub fn grouped_interval<T: Copy, E>(
     }
   }
 
-  needed = percentile.estimates_needed(level)
-  if replicates < needed { fail Problem.too_few_replicates(needed) }
-
   observed = observe_groups(groups, statistic)
-  distribution = distribution_of(replicates, n => statistic(bootstrap_each(stream, groups, n)))
-  (low, high) = percentile.ends(distribution, level)
-  Interval { observed, low, high, level, distribution, path: stream.path }
+  estimates = estimates_of(replicates, level, n => statistic(bootstrap_each(stream, groups, n)))
+  interval_from(estimates, observed, level, stream.path)
 }
 
 // Returns a percentile interval for a statistic that compares two unrelated groups, which are
@@ -163,13 +159,15 @@ pub fn two_sample_interval<T: Copy, E>(
     }
   }
 
-  grouped_interval(
-    stream,
-    [Group { name: "first", rows: first }, Group { name: "second", rows: second }],
-    groups => statistic(groups[0].rows, groups[1].rows),
-    level,
-    replicates,
-  )
+  if first.is_empty() { fail Problem.empty_group("first") }
+  if second.is_empty() { fail Problem.empty_group("second") }
+  observed = observe(first, rows => statistic(rows, second))
+  (one, other) = (stream.child("first"), stream.child("second"))
+  estimates = estimates_of(replicates, level, n => {
+    statistic(bootstrap(one, first, n).values, bootstrap(other, second, n).values)
+  })
+
+  interval_from(estimates, observed, level, stream.path)
 }
 
 // Tests whether the order of the rows within their groups matters to a statistic, by comparing the
@@ -451,6 +449,9 @@ fn observe_groups<T: Copy, E>(
   groups: [Group<T>],
   statistic: readonly fn([Group<T>]) -> F64 fails E,
 ) -> F64 fails Problem | E {
+  claim succeeds == (can_be_analyzed(groups) and statistic(groups) returns own and not own.is_nan())
+  claim if succeeds { identical(result, statistic(groups)) }
+
   check_names(groups)
   for group in groups {
     if group.rows.is_empty() { fail Problem.empty_group(group.name) }

@@ -26,7 +26,8 @@ pub type Count = Size where it >= 1
 // This leaves room for a statistic to lose six of its digits, as a difference of close means can.
 pub const default_tie_tolerance = 1e-9
 
-// A NaN is refused because it has no rank, and to skip it would silently bias the answer.
+// A NaN has no rank, and to skip it can bias the answer. So a test refuses any, and an interval
+// only leaves out a few, which it reports.
 pub type Problem =
   | empty_dataset
   | too_few_replicates(Int)  // This holds the number that the level needs.
@@ -119,6 +120,7 @@ pub data Interval {
 }
 
 // Returns a percentile interval for a statistic, from `bootstrap`'s first `replicates` resamples.
+// Up to 1 in 100 of their statistics can be NaN, and those replicates are left out and reported.
 pub fn bootstrap_interval<T: Copy, E>(
   stream: Stream,
   dataset: [T],
@@ -159,13 +161,9 @@ pub fn bootstrap_interval<T: Copy, E>(
     }
   }
 
-  needed = percentile.estimates_needed(level)
-  if replicates < needed { fail Problem.too_few_replicates(needed) }
-
   observed = observe(dataset, statistic)
-  distribution = distribution_of(replicates, n => statistic(bootstrap(stream, dataset, n).values))
-  (low, high) = percentile.ends(distribution, level)
-  Interval { observed, low, high, level, distribution, path: stream.path }
+  estimates = estimates_of(replicates, level, n => statistic(bootstrap(stream, dataset, n).values))
+  interval_from(estimates, observed, level, stream.path)
 }
 
 // To get the same p-value again, repeat the call with `Stream.at(path)`.
@@ -274,6 +272,85 @@ fn observe<T: Copy, E>(dataset: [T], statistic: readonly fn([T]) -> F64 fails E)
   observed = statistic(dataset)
   if observed.is_nan() { fail Problem.nan_for_dataset }
   observed
+}
+
+// Returns the statistic of every replicate, and fails as soon as too many of them are NaN. None is
+// drawn again, since each has to stay the resample of its number.
+fn estimates_of<E>(
+  count: Count,
+  level: Level,
+  statistic_of: readonly fn(Size) -> F64 fails E,
+) -> List<F64> fails Problem | E {
+  claim if fails and percentile.is_enough(count, level) {
+    (any n in 0..count { statistic_of(n) fails }) or any nans: List<Size> {
+      are_too_many(nans, count, level)
+        and every n in nans { statistic_of(n) returns value and value.is_nan() }
+    }
+  }
+
+  claim if succeeds {
+    can_leave_out(count, level, result.count(value => value.is_nan()))
+  }
+
+  claim if succeeds {
+    result.size == count and every n, value in result { identical(value, statistic_of(n)) }
+  }
+
+  needed = percentile.estimates_needed(level)
+  if count < needed { fail Problem.too_few_replicates(needed) }
+
+  most_nans = min(count / 100, count - needed)
+  var estimates = List<F64>(), nans = List<Size>()
+  for replicate in 0..count {
+    invariant estimates.size == replicate
+    invariant every n, value in estimates { statistic_of(n) returns own and identical(own, value) }
+    invariant nans.size == estimates.count(value => value.is_nan()) <= most_nans
+    invariant are_replicates(nans, replicate)
+    invariant every n in nans { statistic_of(n) returns value and value.is_nan() }
+
+    value = statistic_of(replicate)
+    if value.is_nan() { nans.push(replicate) }
+    if nans.size > most_nans {
+      prove are_too_many(nans, count, level)
+      fail Problem.nan_for_replicate(nans[0])
+    }
+
+    estimates.push(value)
+  }
+
+  estimates
+}
+
+// Leaves out the estimates that are NaN, and ranks the rest.
+fn interval_from(estimates: [F64], observed: F64, level: Level, path: SeedPath) -> Interval {
+  proved require can_leave_out(estimates.size, level, estimates.count(value => value.is_nan()))
+
+  claim identical(result.observed, observed) and result.level == level and result.path == path
+  claim result.low <= result.high
+    and percentile.is_central(result.low, result.high, result.distribution, level)
+    and percentile.is_at_rank(result.low, result.high, result.distribution, level)
+
+  claim result.has_replicates(estimates.size)
+  claim every n, estimate in estimates { result.accounts_for(n, estimate) }
+  claim identical(result.distribution, estimates.filter(estimate => not estimate.is_nan()))
+  claim result.left_out == range_list(0, estimates.size).filter(n => estimates[n].is_nan())
+
+  var distribution = List<F64>(), left_out = List<Size>()
+  for replicate, estimate in estimates {
+    invariant left_out.size == estimates[..replicate].count(value => value.is_nan())
+    invariant distribution.size + left_out.size == replicate
+    invariant every n in left_out { n < replicate }
+    invariant every n in 0..replicate {
+      at = n - left_out.count(m => m < n)
+      left_out.has(n) == estimates[n].is_nan()
+        and (estimates[n].is_nan() or identical(distribution.get(at), some(estimates[n])))
+    }
+
+    if estimate.is_nan() { left_out.push(replicate) } else { distribution.push(estimate) }
+  }
+
+  (low, high) = percentile.ends(distribution, level)
+  Interval { observed, low, high, level, distribution, path, left_out }
 }
 
 fn distribution_of<E>(count: Count, statistic_of: readonly fn(Size) -> F64 fails E) -> List<F64>

@@ -109,14 +109,15 @@ test "a two-sample interval names the list that's empty" {
   )
 }
 
-test "a NaN is reported with the grouped bootstrap that caused it" {
+test "a NaN that can't be left out is reported with the grouped bootstrap that caused it" {
   stream = Stream.new(1)
   third = resample.grouped_bootstrap(stream, strata, 2).values
-  expect resample.grouped_interval(stream, strata, groups => if groups == third {
-    F64.nan()
-  } else {
-    0.0
-  }) fails :nan_for_replicate(2)
+  expect resample.grouped_interval(
+    stream,
+    strata,
+    groups => if groups == third { F64.nan() } else { 0.0 },
+    replicates: 99,
+  ) fails :nan_for_replicate(2)
 }
 
 test "a statistic's own failure reaches the caller, from the groups or from a bootstrap" {

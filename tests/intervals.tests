@@ -61,14 +61,15 @@ test "an interval that would mean nothing is refused" {
   expect resample.bootstrap_interval(stream, [1.0, F64.nan()], mean) fails :nan_for_dataset
 }
 
-test "a NaN is reported with the replicate that caused it" {
+test "a NaN that can't be left out is reported with the replicate that caused it" {
   stream = Stream.new(1)
   third = resample.bootstrap(stream, waits, 2).values
-  expect resample.bootstrap_interval(stream, waits, rows => if rows == third {
-    F64.nan()
-  } else {
-    0.0
-  }) fails :nan_for_replicate(2)
+  expect resample.bootstrap_interval(
+    stream,
+    waits,
+    rows => if rows == third { F64.nan() } else { 0.0 },
+    replicates: 99,
+  ) fails :nan_for_replicate(2)
 }
 
 data Singular {}

@@ -1,5 +1,6 @@
-import resample { Count, Group, Interval, Level, Stream }
-import ./helpers { mean }
+import json { Json }
+import resample { Count, Group, Interval, Level, SeedPath, Stream }
+import ./helpers { Singular, group, is_close, mean, singular_if }
 
 // A resample that repeats one of these rows has no spread, so its correlation is NaN.
 const points = [(24.0, 3.0), (31.0, 5.0), (28.0, 4.0), (35.0, 8.0), (27.0, 6.0), (22.0, 1.0)]
@@ -22,6 +23,81 @@ test "every student in a class gets an interval for the correlation of six rows"
     stream = Stream.new(2027).child("student{student}")
     expect resample.bootstrap_interval(stream, points, correlation) succeeds
   }
+}
+
+// The values in these five tests come from the owner, and must never change.
+test "NaN replicates are left out and reported, and the printed path repeats that" {
+  interval = resample.bootstrap_interval(Stream.new(2027).child("student0"), points, correlation)
+  expect is_close(interval.low, 0.3713906764) and is_close(interval.high, 1.0)
+  expect interval.left_out == [5272, 7616, 8076] and interval.distribution.size == 9996
+
+  path = SeedPath.read("{interval.path}") else panic("a printed path reads back")
+  expect resample.bootstrap_interval(Stream.at(path), points, correlation) == interval
+}
+
+test "an interval with no NaN leaves nothing out" {
+  interval = resample.bootstrap_interval(Stream.new(2027).child("student2"), points, correlation)
+  expect is_close(interval.low, 0.3656362121) and is_close(interval.high, 1.0)
+  expect interval.left_out.is_empty() and interval.distribution.size == 9999
+}
+
+// The 998 that are kept make k 49, where all 999 would make it 50.
+test "the ends are ranked among the replicates that were kept" {
+  interval = resample.bootstrap_interval(Stream.new(35), points, correlation, 0.9, 999)
+  expect interval.left_out == [154]
+  expect is_close(interval.low, 0.5612665688) and is_close(interval.high, 0.9964517925)
+}
+
+test "1 in 100 can be left out, but no more, and not if the level needs them" {
+  (stream, rows) = (Stream.new(3), points[..4])
+  interval = resample.bootstrap_interval(stream, rows, correlation, 0.5, 100)
+  expect is_close(interval.low, 0.9712451401) and is_close(interval.high, 1.0)
+  expect interval.left_out == [7]
+  expect resample.bootstrap_interval(stream, rows, correlation, 0.5, 99) fails :nan_for_replicate(7)
+  expect resample.bootstrap_interval(stream, rows, correlation, 0.99, 199) fails :nan_for_replicate(
+    7
+  )
+}
+
+test "a ratio of 0 to 0 is left out, and an infinite one is still ranked" {
+  stream = Stream.new(2027).child("risk")
+  first = List.filled(3, 1.0) + List.filled(7, 0.0)
+  second = List.filled(2, 1.0) + List.filled(8, 0.0)
+  cases: [(Level, F64, F64)] = [(0.95, 0.0, F64.infinity()), (0.5, 1.0, 3.0)]
+  (level, low, high) = each(cases)
+
+  interval =
+    resample.two_sample_interval(stream, first, second, (a, b) => mean(a) / mean(b), level, 999)
+  expect interval.left_out == [481, 764]
+  expect is_close(interval.low, low) and (interval.high == high or is_close(interval.high, high))
+
+  named = [group("first", first), group("second", second)]
+  expect interval == resample.grouped_interval(
+    stream,
+    named,
+    both => mean(both[0].rows) / mean(both[1].rows),
+    level,
+    999,
+  )
+}
+
+test "a statistic's own failure isn't left out, even after a NaN that is" {
+  stream = Stream.new(1)
+  rows = List.filled_by(12, i => i)
+  third = resample.bootstrap(stream, rows, 2).values
+  fifth = resample.bootstrap(stream, rows, 4).values
+  expect resample.bootstrap_interval(stream, rows, drawn => {
+    if drawn == third { F64.nan() } else { singular_if(drawn == fifth) }
+  }) fails Singular {}
+}
+
+data Submission { interval: Interval }
+Submission is Json
+
+test "an interval that was saved without `left_out` reads back with none left out" {
+  saved =
+    `{"interval":{"observed":2,"low":1,"high":3,"level":0.5,"distribution":[3,1,2],"path":"7"}}`
+  expect json.decode<Submission>(saved).interval.left_out.is_empty()
 }
 
 type Kind = one_sample | two_sample | grouped
