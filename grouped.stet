@@ -428,6 +428,7 @@ fn column<T: Copy>(pairs: [Group<T>], at: Size) -> List<T> {
 fn bootstrap_each<T: Copy>(stream: Stream, groups: [Group<T>], replicate: Size) -> List<Group<T>> {
   claim result.size == groups.size
   claim every i in 0..groups.size { result[i].rows.size == groups[i].rows.size }
+  claim SeedPath.text never called  // This runs for every replicate, and a path can be long.
 
   groups.map(group => Group {
     name: group.name,
@@ -438,6 +439,7 @@ fn bootstrap_each<T: Copy>(stream: Stream, groups: [Group<T>], replicate: Size) 
 fn shuffle_each<T: Copy>(stream: Stream, groups: [Group<T>], replicate: Size) -> List<Group<T>> {
   claim result.size == groups.size
   claim every i in 0..groups.size { result[i].rows.size == groups[i].rows.size }
+  claim SeedPath.text never called  // This runs for every replicate, and a path can be long.
 
   groups.map(group => Group {
     name: group.name,
