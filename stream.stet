@@ -1,7 +1,7 @@
 // A stream's generator is keyed by the SHA-256 of its seed path's text, and by nothing else. So no
 // stream depends on which others exist, or on what has been drawn from them.
 
-import sha256
+import sha256 { Sha256 }
 import ./generator { Bound, Generator }
 import ./seed_path { SeedPath }
 
@@ -44,6 +44,26 @@ pub fn Stream.below(edit self, bound: Bound) -> Int uses nothing {
 
   @generator.below(bound)
 }
+
+// A stream's children whose names are a label and then a number, such as `bootstrap-0` and
+// `bootstrap-1`. Their paths only differ in the number, so all that comes before it is hashed once.
+pub type Series { hash: Sha256 }
+
+pub fn Series.new(parent: SeedPath, label: Str) -> Series {
+  var hash = Sha256.new()
+  hash.add(parent.child(label).text())
+  Series { hash }
+}
+
+// Returns the generator of the child with this number, from its first draw.
+pub fn Series.generator(self, number: Numeral) -> Generator {
+  Generator.new(@hash.digest_with(number.digits))
+}
+
+// A number as it's written in a child's name, so that many series can share the writing of it.
+pub type Numeral { digits: Text }
+
+pub fn Numeral.new(number: Size) -> Numeral { Numeral { digits: "{number}" } }
 
 pub proof fn children_depend_only_on_the_path(one: Stream, other: Stream, name: Str) {
   require one.path == other.path

@@ -48,3 +48,21 @@ test "paths that are nearly alike have different draws" {
 
   expect Set.of(streams.map(stream => first_draws(stream))).size == streams.size
 }
+
+// SHA-256 works in blocks of 64 bytes, so these put the number at every place in a block.
+test "a series draws as its children do, whatever the length of their paths" {
+  parent = Stream.new(2027).child("x".repeat(each(0..130)))
+  series = Series.new(parent.path, "bootstrap-")
+  for number in [0, 9, 10, 9998, 5_000_000_000] {
+    expect series.generator(Numeral(number)) == parent.child("bootstrap-{number}").generator
+  }
+}
+
+test "a series draws as its children do, whatever their names" (
+  path: SeedPath,
+  label: Text,
+  number: Size,
+) {
+  expect Series.new(path, label).generator(Numeral(number))
+    == Stream.at(path).child("{label}{number}").generator
+}
