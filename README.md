@@ -222,8 +222,8 @@ This is enough to repeat a result in another language.
 - A path is printed as described above, and reads back from that text and from no other. Two different paths never have the same text.
 - A child stream depends only on its parent's path and its own name, so drawing from one stream never shifts its children or its siblings.
 - Every result carries its stream's path, and a bootstrap or a shuffle comes out the same when it's repeated from that path.
-- If an interval or a test gives a result, repeating it from the printed path, with the same data and options, isn't refused and gives an identical one.
-- `observed` is the statistic of the dataset, and each value in a `distribution` is the statistic of that replicate's resample. More replicates or shuffles never shift the earlier ones.
+- If an interval or a test gives a result, repeating it from the printed path, with the same data and options, isn't refused and gives an identical one. A repeated interval leaves out the same replicates, and compares as equal.
+- `observed` is the statistic of the dataset, and each value in a `distribution` is the statistic of its replicate's resample. More replicates or shuffles never shift the earlier ones.
 
 **Resamples**
 - Every bootstrap index is at least 0 and less than the dataset's size. A bootstrap has that many rows, and they're the ones that its indices name.
@@ -247,8 +247,9 @@ This is enough to repeat a result in another language.
 - A p-value is exactly what the formula and the rule for ties above give for its `distribution`, with the caller's alternative and tolerance. The edges of a tie are rounded as floats are. It's at least 1 / (permutations + 1), and at most 1.
 - A tolerance never makes a p-value smaller than comparing exactly would, and 0.0 does compare exactly.
 - An interval's ends are in order, and are the k-th smallest and k-th largest values in its `distribution`. At most (1 − level) / 2 of the values lie beyond each end.
+- In an interval, each replicate is either used or reported as left out, and it's left out just if its statistic is NaN. `left_out` is in rising order, and `distribution` has the others' statistics in order. No more than 1 in 100 are left out, and those that are kept are enough for the level.
 - A result reports the level or the alternative that it was given.
-- A call fails if the dataset or a group is empty, there are no groups or no complete pairs, two groups have the same name, paired lists differ in size, a statistic fails or is NaN, or there are too few replicates for the level, and never otherwise.
+- A call fails if the dataset or a group is empty, there are no groups or no complete pairs, two groups have the same name, paired lists differ in size, a statistic fails, the dataset's or a shuffle's statistic is NaN, more replicates are NaN than can be left out, or there are too few replicates for the level, and never otherwise.
 
 The compiler also checks that no call but `from_entropy` uses a port, unless your statistic does.
 
@@ -262,12 +263,13 @@ The compiler also checks that no call but `from_entropy` uses a port, unless you
 ## What's only tested
 
 - That draws, resamples, an interval and p-values equal fixed values from a separate implementation in Python, and that resamples of up to 70,000 rows follow the recipe above. This is what keeps them the same from one release to the next.
-- That the grouped resamples and analyses equal fixed values from the package's owner, and that the four example programs above print what they say.
+- That the grouped resamples and analyses, and intervals that leave out NaNs, equal fixed values from the package's owner, and that the four example programs above print what they say.
 - The defaults of every option.
+- That a paired test is about as fast as a plain loop that follows the recipe, and that a long path doesn't slow an analysis much.
 - That similar paths give different draws.
 - That resamples are evenly spread, that every order of a shuffle is equally likely, and that intervals cover and tests reject about as often as they should. Of the analyses with groups, that's tried for the two-sample interval and the paired test.
 - That the default tolerance keeps the ties that rounding would split, on typical data. No tolerance suits every statistic.
-- Which `Problem` is reported, with the name or the sizes that it gives, and that a statistic's own failure reaches the caller.
+- Which `Problem` is reported, with the name, the sizes or the replicate that it gives, and that a statistic's own failure reaches the caller.
 - That `from_entropy` records its whole seed, and that the ban's lines, as they're printed above, stop a build. That's tried in a new block, in a new tool's block and with a second program.
 - That the course's own `main` refuses a submission that reads a clock, its process id, a file, its arguments or standard input.
 

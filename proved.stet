@@ -38,7 +38,7 @@ pub fn the_path_reproduces_an_interval(
     return proof_only(false)
   }
 
-  proof_only(identical(again, given))
+  proof_only(identical(again, given) and again == given)
 }
 
 pub fn the_path_reproduces_a_permutation_test(
@@ -105,7 +105,14 @@ pub proof fn more_replicates_shift_none(
 
   claim if resample.bootstrap_interval(stream, dataset, statistic, level, fewer) returns short
       and resample.bootstrap_interval(stream, dataset, statistic, level, more) returns long {
-    identical(long.distribution[..fewer], short.distribution[..])
+    short.distribution.size <= long.distribution.size
+      and identical(long.distribution[..short.distribution.size], short.distribution[..])
+      and short.left_out.is_prefix_of(long.left_out)
+  }
+
+  if resample.bootstrap_interval(stream, dataset, statistic, level, fewer) returns short
+      and resample.bootstrap_interval(stream, dataset, statistic, level, more) returns long {
+    resample.agreeing_replicates_give_a_prefix(short, long, fewer, more)
   }
 }
 
@@ -228,7 +235,7 @@ pub fn the_path_reproduces_a_grouped_interval(
     return proof_only(false)
   }
 
-  proof_only(identical(again, given))
+  proof_only(identical(again, given) and again == given)
 }
 
 pub fn the_path_reproduces_a_two_sample_interval(
@@ -247,7 +254,7 @@ pub fn the_path_reproduces_a_two_sample_interval(
     return proof_only(false)
   }
 
-  proof_only(identical(again, given))
+  proof_only(identical(again, given) and again == given)
 }
 
 pub fn the_path_reproduces_a_test_within_groups(

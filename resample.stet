@@ -10,7 +10,7 @@ import ./percentile
 import ./seed_path
 import ./stream as streams { Numeral, Series }
 
-part grouped, proofs/grouped
+part grouped, proofs/grouped, proofs/intervals
 
 pub type Alternative = p_value.Alternative
 pub type Bound = generator.Bound

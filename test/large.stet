@@ -36,6 +36,16 @@ fn main() {
   small = resample.two_sample_test(stream, rows[..3], rows[3..6], mean_difference, :less, 1_000_000)
   confirm((small.p_value - 0.05).abs() < 0.001, "the p-value approaches the exact one")
 
+  // One resample in 256 has only the first of four rows, so about 3,900 are 0 / 0.
+  ratio = resample.bootstrap_interval(
+    stream,
+    rows[..4],
+    drawn => mean(drawn) / mean(drawn),
+    replicates: 1_000_000,
+  )
+  confirm(3650 < ratio.left_out.size < 4150, "the NaNs are left out")
+  confirm(ratio.distribution.size + ratio.left_out.size == 1_000_000, "the others are kept")
+
   run_grouped(stream, rows)
   run_incomplete(stream, rows)
 }
