@@ -221,6 +221,7 @@ This is enough to repeat a result in another language.
 **Paths and repeating a result**
 - A path is printed as described above, and reads back from that text and from no other. Two different paths never have the same text.
 - A child stream depends only on its parent's path and its own name, so drawing from one stream never shifts its children or its siblings.
+- To save time, the part of a path that many replicates share is only hashed once. That gives exactly the draws of the child with the whole name.
 - Every result carries its stream's path, and a bootstrap or a shuffle comes out the same when it's repeated from that path.
 - If an interval or a test gives a result, repeating it from the printed path, with the same data and options, isn't refused and gives an identical one. A repeated interval leaves out the same replicates, and compares as equal.
 - `observed` is the statistic of the dataset, and each value in a `distribution` is the statistic of its replicate's resample. More replicates or shuffles never shift the earlier ones.

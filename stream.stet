@@ -50,8 +50,13 @@ pub fn Stream.below(edit self, bound: Bound) -> Int uses nothing {
 pub type Series { hash: Sha256 }
 
 pub fn Series.new(parent: SeedPath, label: Str) -> Series {
+  claim result.hash.has_input(parent.child(label).text())
+
   var hash = Sha256.new()
-  hash.add(parent.child(label).text())
+  text = parent.child(label).text()
+  spec empty = hash
+  hash.add(text)
+  proof hash.add_appends_input(empty, [], text)
   Series { hash }
 }
 
@@ -69,4 +74,20 @@ pub proof fn children_depend_only_on_the_path(one: Stream, other: Stream, name: 
   require one.path == other.path
 
   claim one.child(name) == other.child(name)
+}
+
+// A series is only a quicker way to the same draws.
+pub proof fn a_series_draws_as_its_children_do(
+  parent: Stream,
+  label: Str,
+  number: Size,
+  name: Str,
+) {
+  require name.bytes == label.bytes + decimal(number)
+
+  claim Series.new(parent.path, label).generator(Numeral(number)) == parent.child(name).generator
+
+  seed_path.digits_extend_the_text(parent.path, label, number, name)
+  Series.new(parent.path, label).hash
+    .digest_after_matches_spec(parent.path.child(label).text(), decimal(number))
 }

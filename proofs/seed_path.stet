@@ -43,3 +43,24 @@ proof fn splits_at_its_slashes(seed: u64, names: [Text]) {
 }
 
 proof fn decodes_back(name: [u8]) { claim name.url_coded().percent_decoded(false) == some(name) }
+
+// Digits aren't escaped, so a number at the end of the last name is at the end of the text.
+pub proof fn digits_extend_the_text(parent: SeedPath, label: Str, number: Size, name: Str) {
+  require name.bytes == label.bytes + decimal(number)
+
+  claim parent.child(name).text().bytes == parent.child(label).text().bytes + decimal(number)
+
+  digits_are_kept(label.bytes, decimal(number))
+}
+
+proof fn digits_are_kept(label: [u8], digits: [u8]) {
+  require every digit in digits { digit is '0'..='9' }
+
+  claim (label + digits).url_coded() == label.url_coded() + digits
+
+  if label.size > 0 {
+    digits_are_kept(label[1..], digits)
+  } else if digits.size > 0 {
+    digits_are_kept(label, digits[1..])
+  }
+}
