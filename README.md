@@ -30,6 +30,8 @@ fn main() {
 
 demo/main.stet is a program like this one.
 
+**Graders: copy a path exactly.** A trailing full stop or slash, or a lost letter, makes another valid path, which names another stream. So you get another answer, and no error. The test above gives p = 0.0522 on `2027/ann/effect`, but 0.0446 on `2027/ann/effect.` with its sentence's full stop. If an answer doesn't match, check the path first.
+
 ## Which call suits my study?
 
 | Design | Interval | Test |

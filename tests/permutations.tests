@@ -1,4 +1,4 @@
-import resample { Alternative, Stream, TieTolerance }
+import resample { Alternative, SeedPath, Stream, TieTolerance }
 import ./helpers { Singular, mean, mean_difference, singular_if }
 
 const treated = [24.0, 31.0, 28.0, 35.0, 27.0]
@@ -81,6 +81,18 @@ test "a test's path reproduces it" (seed: u64, name: Text, alternative: Alternat
   outcome = resample.permutation_test(stream, control, trend, alternative, 20)
   expect resample.permutation_test(Stream.at(outcome.path), control, trend, alternative, 20)
     == outcome
+}
+
+fn test_on(printed: Str) -> resample.PermutationTest {
+  path = SeedPath.read(printed) else panic("the path is valid")
+  resample.two_sample_test(Stream.at(path), treated, control, mean_difference)
+}
+
+// This is why README.md tells graders to copy a path exactly.
+test "a trailing full stop or slash, or a lost letter, names another stream" {
+  student = test_on("2027/ann/effect")
+  expect student.p_value == 0.0522 and test_on("2027/ann/effect.").p_value == 0.0446
+  expect test_on(each("2027/ann/effect/", "2027/ann/effec")).distribution != student.distribution
 }
 
 test "each shuffle can be drawn alone, and more of them don't shift it" (seed: u64) {
