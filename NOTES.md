@@ -1,7 +1,7 @@
 # Notes
 
 ## Open questions about the spec
-- Should the pairs after an incomplete one be renumbered? The ticket's cases only leave out pairs at the end, so they don't say. Renumbering would break rule 9, since one missed visit would shift the draws of every later pair, so each pair keeps its position in the caller's lists. The cost is that the p-value can differ, by chance, from that of a paired test of lists that were pruned by hand.
+None.
 
 ## Rules that must always hold
 1. The same seed and the same child names always give the same draws, in every release.
@@ -12,7 +12,7 @@
 6. A p-value is never below 1 / (permutations + 1), or above 1.
 7. Nothing is seeded from system entropy without the one marked call, and a course can ban that call.
 8. A row never leaves its group. A grouped bootstrap keeps each group's size and picks only that group's rows, and a grouped shuffle keeps exactly each group's values, so a pair is never split.
-9. Adding, removing, reordering or changing other groups never shifts the draws of a named group. So leaving out an incomplete pair, or filling it in, never shifts the draws of another pair.
+9. Adding, removing, reordering or changing other groups never shifts the draws of a named group. So leaving out an incomplete pair, or filling it in, never shifts the draws of another pair, and the owner has settled that pairs after a gap aren't renumbered.
 10. Results repeat between releases, so the owner has settled that these three stand:
     - An interval's ends are the k-th smallest and k-th largest estimates, where k is (the replicates that were kept + 1) × (1 − level) / 2, rounded down. Nothing is interpolated.
     - A two-sided p-value is twice the smaller tail, and at most 1.
