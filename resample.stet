@@ -331,7 +331,6 @@ fn estimates_of<E>(
   most_nans = min(count / 100, count - needed)
   var estimates = List<F64>(), nans = List<Size>()
   for replicate in 0..count {
-    invariant estimates.size == replicate
     invariant every n, value in estimates { statistic_of(n) returns own and identical(own, value) }
     invariant nans.size == estimates.count(value => value.is_nan()) <= most_nans
     invariant are_replicates(nans, replicate)

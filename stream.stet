@@ -53,10 +53,7 @@ pub fn Series.new(parent: SeedPath, label: Str) -> Series {
   claim result.hash.has_input(parent.child(label).text())
 
   var hash = Sha256.new()
-  text = parent.child(label).text()
-  spec empty = hash
-  hash.add(text)
-  proof hash.add_appends_input(empty, [], text)
+  hash.add(parent.child(label).text())
   Series { hash }
 }
 
