@@ -2,6 +2,7 @@
 // ratios are checked, so the machine's speed doesn't matter.
 import resample { Group, Stream }
 import sha256
+import unix { Process }
 
 const pairs = 2000
 const permutations = 199
@@ -18,17 +19,19 @@ fn confirm(holds: Bool, what: Str) {
   if not holds { fail Mismatch { what } }
 }
 
-// Returns how many times as long `work` takes as `yardstick`. They take turns, and the best time of
-// each counts, so that a busy machine doesn't decide the answer.
+fn cpu_time() -> F64 { F64(Process.read_clock(:thread)) }
+
+// Returns how many times as long `work` takes as `yardstick`. They take turns, and the least CPU
+// time of each counts, so that a busy machine doesn't decide the answer.
 fn times_as_long<E>(work: fn() fails E, yardstick: fn() fails E) -> F64 fails E {
   var best_work = F64.infinity(), best_yardstick = F64.infinity()
   for _ in 0..9 {
-    start = Clock.monotonic()
+    start = cpu_time()
     work()
-    middle = Clock.monotonic()
+    middle = cpu_time()
     yardstick()
-    best_work = min(best_work, (middle - start).float_seconds())
-    best_yardstick = min(best_yardstick, (Clock.monotonic() - middle).float_seconds())
+    best_work = min(best_work, middle - start)
+    best_yardstick = min(best_yardstick, cpu_time() - middle)
   }
 
   best_work / best_yardstick
