@@ -12,6 +12,15 @@ test "draws are the same in every release" {
   expect List.filled_by(10, _ => ann.below(6)) == [0, 0, 3, 5, 0, 1, 1, 1, 0, 1]
 }
 
+// These values come from the owner, and must never change.
+test "draws that pass over a rejected raw value are the same in every release" {
+  // The first raw value is rejected, so skipping it changes nothing.
+  var stream = Stream.new(2027)
+  if each(false, true) { _ = stream.next() }
+  expect List.filled_by(3, _ => stream.below(6917529027641081856))
+    == [2506293826728189238, 1476969366998747017, 5792590727454592097]
+}
+
 test "a stream is found again from its printed path" (seed: u64, names: List<Text>) {
   var stream = Stream.new(seed)
   for name in names { stream = stream.child(name) }

@@ -5,9 +5,14 @@ import ./helpers { Singular, is_close, mean_difference, singular_if }
 const one_drug = [1.9, 0.8, 1.1, 0.1, -0.1, 4.4, 5.5, 1.6, 4.6, 3.4]
 const other_drug = [0.7, -1.6, -0.2, -1.2, -0.1, 3.4, 3.7, 0.8, 0.0, 2.0]
 
+fn median(values: [F64]) -> F64 {
+  ordered = values.sorted()
+  (ordered[(values.size - 1) / 2] + ordered[values.size / 2]) / 2.0
+}
+
 fn present(values: [F64]) -> List<F64?> { values.map(value => some(value)) }
 
-// The values in these five tests come from the owner, and must never change.
+// The values in these six tests come from the owner, and must never change.
 test "with nothing missing, the sleep study has the paired test's answer" {
   stream = Stream.new(2027).child("sleep")
   outcome =
@@ -40,6 +45,22 @@ test "a pair that lacks either measurement, or both, is left out" {
   expect is_close(outcome.observed, 16.0 / 3.0) and outcome.p_value == 0.068
   expect outcome.pairs_used == 6 and outcome.left_out == [6, 7, 8]
   expect "{outcome.path}" == "11/clinic"
+}
+
+test "a difference of medians can be tested, with a gap at the very start" {
+  first: List<F64?> = [none, 12.0, 15.0, 11.0, none, 18.0, 14.0, 20.0, 13.0, 17.0, 16.0, 19.0]
+  second: List<F64?> = [9.0, 10.0, 11.0, 12.0, none, 13.0, none, 15.0, 12.0, 14.0, 17.0, 13.0]
+  stream = Stream.new(2027).child("visit")
+  (alternative, p) = each((Alternative.greater, 0.066), (Alternative.two_sided, 0.132))
+  outcome = resample.complete_pairs_test(
+    stream,
+    first,
+    second,
+    (a, b) => median(a) - median(b),
+    alternative,
+  )
+  expect is_close(outcome.observed, 3.0) and outcome.p_value == p
+  expect outcome.pairs_used == 9 and outcome.left_out == [0, 4, 6]
 }
 
 test "one complete pair is enough" {

@@ -4,7 +4,7 @@ import ./helpers { group }
 const north = group("north", [1.0, 2.0, 3.0, 4.0])
 const south = group("south side", [10.0, 20.0, 30.0])
 
-// These values come from the owner, and must never change.
+// The values in these two tests come from the owner, and must never change.
 test "grouped resamples are the same in every release" {
   groups = [north, south, group("", [7.0, 8.0])]
 
@@ -23,6 +23,27 @@ test "grouped resamples are the same in every release" {
     group("", [7.0, 8.0]),
   ]
   expect "{shuffled.path}" == "2027" and shuffled.replicate == 3
+}
+
+test "late grouped resamples with the largest seed and odd names are the same in every release" {
+  stream = Stream.new(u64.max_value()).child("Zo\u{eb}")
+  expect "{stream.path}" == "18446744073709551615/Zo%C3%AB"
+
+  groups = [
+    group("a/b", [1.0, 2.0, 3.0, 4.0]),
+    group("bootstrap-0", [10.0, 20.0, 30.0]),
+    group("\u{e9}", [7.0, 8.0, 9.0]),
+  ]
+  expect resample.grouped_bootstrap(stream, groups, 1_000_000).values == [
+    group("a/b", [1.0, 2.0, 1.0, 4.0]),
+    group("bootstrap-0", [30.0, 20.0, 20.0]),
+    group("\u{e9}", [7.0, 8.0, 7.0]),
+  ]
+  expect resample.grouped_shuffle(stream, groups, 1_000_000).values == [
+    group("a/b", [4.0, 2.0, 3.0, 1.0]),
+    group("bootstrap-0", [20.0, 30.0, 10.0]),
+    group("\u{e9}", [8.0, 9.0, 7.0]),
+  ]
 }
 
 test "a group draws the same rows in another place, among other groups" {

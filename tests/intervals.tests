@@ -88,4 +88,12 @@ test "a statistic's failure on the dataset itself reaches the caller" {
   }, replicates: 39) fails Singular {}
 }
 
+fn refusal_of(dataset: [F64]) -> Text {
+  _ = resample.bootstrap_interval(Stream.new(1), dataset, mean) catch problem { return "{problem}" }
+  "no refusal"
+}
+
+expect refusal_of(waits[..0]) == "the dataset, or one of its groups, is empty"
+expect refusal_of([1.0, F64.nan()]) == "the statistic of the dataset is NaN"
+expect "{Problem.nan_for_replicate(7)}" == "the statistic of replicate 7 is NaN"
 expect "{Problem.too_few_replicates(39)}" == "this confidence level needs at least 39 replicates"

@@ -17,6 +17,12 @@ fn correlation(rows: [(F64, F64)]) -> F64 {
   xy / (xx * yy).sqrt()
 }
 
+// Each 1 is a person who fell ill. A resample of either list may have none of them.
+const exposed = [1.0, 1.0, 1.0, 0.0, 0.0, 0.0, 0.0, 0.0, 0.0, 0.0]
+const unexposed = [1.0, 1.0, 0.0, 0.0, 0.0, 0.0, 0.0, 0.0, 0.0, 0.0]
+
+fn risk_ratio(first: [F64], second: [F64]) -> F64 { mean(first) / mean(second) }
+
 test "every student in a class gets an interval for the correlation of six rows" {
   set_time_limit(120s)
   for student in 0..100 {
@@ -25,7 +31,7 @@ test "every student in a class gets an interval for the correlation of six rows"
   }
 }
 
-// The values in these five tests come from the owner, and must never change.
+// The values in these six tests come from the owner, and must never change.
 test "NaN replicates are left out and reported, and the printed path repeats that" {
   interval = resample.bootstrap_interval(Stream.new(2027).child("student0"), points, correlation)
   expect is_close(interval.low, 0.3713906764) and is_close(interval.high, 1.0)
@@ -61,24 +67,33 @@ test "1 in 100 can be left out, but no more, and not if the level needs them" {
 
 test "a ratio of 0 to 0 is left out, and an infinite one is still ranked" {
   stream = Stream.new(2027).child("risk")
-  first = List.filled(3, 1.0) + List.filled(7, 0.0)
-  second = List.filled(2, 1.0) + List.filled(8, 0.0)
   cases: [(Level, F64, F64)] = [(0.95, 0.0, F64.infinity()), (0.5, 1.0, 3.0)]
   (level, low, high) = each(cases)
 
-  interval =
-    resample.two_sample_interval(stream, first, second, (a, b) => mean(a) / mean(b), level, 999)
+  interval = resample.two_sample_interval(stream, exposed, unexposed, risk_ratio, level, 999)
   expect interval.left_out == [481, 764]
   expect is_close(interval.low, low) and (interval.high == high or is_close(interval.high, high))
 
-  named = [group("first", first), group("second", second)]
+  named = [group("first", exposed), group("second", unexposed)]
   expect interval == resample.grouped_interval(
     stream,
     named,
-    both => mean(both[0].rows) / mean(both[1].rows),
+    both => risk_ratio(both[0].rows, both[1].rows),
     level,
     999,
   )
+}
+
+test "groups with other names leave out other replicates" {
+  interval = resample.grouped_interval(
+    Stream.new(2027).child("risk"),
+    [group("exposed", exposed), group("unexposed", unexposed)],
+    both => risk_ratio(both[0].rows, both[1].rows),
+    0.5,
+    999,
+  )
+  expect is_close(interval.low, 1.0) and is_close(interval.high, 3.0)
+  expect interval.left_out == [187, 292, 530, 808, 840] and interval.distribution.size == 994
 }
 
 test "a statistic's own failure isn't left out, even after a NaN that is" {
@@ -91,8 +106,42 @@ test "a statistic's own failure isn't left out, even after a NaN that is" {
   }) fails Singular {}
 }
 
+// Logs each call, so that a test can count them.
+fn nan_unless_in_order(rows: [Int]) -> F64 {
+  Log.line("the statistic was called")
+  if rows == digits[..12] { 0.0 } else { F64.nan() }
+}
+
+// The dataset makes one call. 99 of 9,999 replicates can be left out, so the 100th is the last.
+test "an interval stops as soon as it has more NaNs than it can leave out" {
+  expect resample.bootstrap_interval(
+    Stream.new(1),
+    digits[..12],
+    nan_unless_in_order,
+  ) fails :nan_for_replicate(0)
+  expect Log.line.calls.size == 101
+}
+
+test "a test stops at its first NaN" {
+  expect resample.permutation_test(
+    Stream.new(1),
+    digits[..12],
+    nan_unless_in_order,
+  ) fails :nan_for_replicate(0)
+  expect Log.line.calls.size == 2
+}
+
 data Submission { interval: Interval }
 Submission is Json
+
+test "an interval with infinite values and replicates left out reads back from JSON as equal" {
+  stream = Stream.new(2027).child("risk")
+  interval = resample.two_sample_interval(stream, exposed, unexposed, risk_ratio, 0.5, 999)
+  expect interval.left_out == [481, 764] and interval.distribution.has(F64.infinity())
+
+  read_back = json.decode<Submission>(json.encode(Submission { interval })).interval
+  expect read_back == interval and read_back.left_out == [481, 764]
+}
 
 test "an interval that was saved without `left_out` reads back with none left out" {
   saved =

@@ -1,5 +1,5 @@
 import resample { Alternative, SeedPath, Stream, TieTolerance }
-import ./helpers { Singular, mean, mean_difference, singular_if }
+import ./helpers { Singular, is_close, mean, mean_difference, singular_if }
 
 const treated = [24.0, 31.0, 28.0, 35.0, 27.0]
 const control = [22.0, 25.0, 19.0, 28.0, 21.0, 26.0]
@@ -21,6 +21,18 @@ test "a p-value is the same in every release" {
   expect resample.two_sample_test(ann, treated, control, mean_difference, :greater).p_value
     == 0.0249
   expect resample.two_sample_test(ann, treated, control, mean_difference, :less).p_value == 0.983
+}
+
+// These values come from the owner, and must never change.
+test "shuffles whose statistic is infinite are ranked like any others" {
+  stream = Stream.new(2027).child("risk")
+  (first, second) = ([1.0, 1.0, 1.0, 0.0, 0.0], [1.0, 0.0, 0.0, 0.0, 0.0])
+  cases: [(Alternative, F64)] = [(:greater, 0.242), (:less, 0.975), (:two_sided, 0.484)]
+  (alternative, p) = each(cases)
+  outcome =
+    resample.two_sample_test(stream, first, second, (a, b) => mean(a) / mean(b), alternative, 999)
+  expect is_close(outcome.observed, 3.0) and outcome.p_value == p
+  expect outcome.distribution.count(value => value == F64.infinity()) == 25
 }
 
 test "both tests are two-sided with 9,999 shuffles by default" {
