@@ -34,8 +34,8 @@ pub fn grouped_bootstrap<T: Copy>(
   }
 
   check_names(groups)
-  series = series_of(stream, groups, bootstrap_label)
-  Resample { values: bootstrap_each(series, groups, replicate), path: stream.path, replicate }
+  values = draws.draw_groups(:bootstrap, stream.path, groups, replicate)
+  Resample { values, path: stream.path, replicate }
 }
 
 // Shuffles the rows within each group. The result has the groups in the same order.
@@ -62,8 +62,8 @@ pub fn grouped_shuffle<T: Copy>(
   }
 
   check_names(groups)
-  series = series_of(stream, groups, shuffle_label)
-  Resample { values: shuffle_each(series, groups, replicate), path: stream.path, replicate }
+  values = draws.draw_groups(:shuffle, stream.path, groups, replicate)
+  Resample { values, path: stream.path, replicate }
 }
 
 // Returns a percentile interval for a statistic that reads all the groups, from
@@ -108,8 +108,8 @@ pub fn grouped_interval<T: Copy, E>(
   }
 
   observed = observe_groups(groups, statistic)
-  series = series_of(stream, groups, bootstrap_label)
-  estimates = estimates_of(replicates, level, n => statistic(bootstrap_each(series, groups, n)))
+  bootstraps = GroupedResampler.new(:bootstrap, stream.path, groups)
+  estimates = estimates_of(replicates, level, n => statistic(bootstraps.draw(n)))
   interval_from(estimates, observed, level, stream.path)
 }
 
@@ -165,12 +165,10 @@ pub fn two_sample_interval<T: Copy, E>(
   if first.is_empty() { fail Problem.empty_group("first") }
   if second.is_empty() { fail Problem.empty_group("second") }
   observed = observe(first, rows => statistic(rows, second))
-  one = Series.new(stream.child("first").path, bootstrap_label)
-  other = Series.new(stream.child("second").path, bootstrap_label)
-  estimates = estimates_of(replicates, level, n => {
-    statistic(pick_rows(one, Numeral(n), first), pick_rows(other, Numeral(n), second))
-  })
-
+  one = Resampler.new(:bootstrap, stream.child("first").path)
+  other = Resampler.new(:bootstrap, stream.child("second").path)
+  estimates =
+    estimates_of(replicates, level, n => statistic(one.draw(first, n), other.draw(second, n)))
   interval_from(estimates, observed, level, stream.path)
 }
 
@@ -210,8 +208,8 @@ pub fn within_groups_test<T: Copy, E>(
   }
 
   observed = observe_groups(groups, statistic)
-  series = series_of(stream, groups, shuffle_label)
-  distribution = distribution_of(permutations, n => statistic(shuffle_each(series, groups, n)))
+  shuffles = GroupedResampler.new(:shuffle, stream.path, groups)
+  distribution = distribution_of(permutations, n => statistic(shuffles.draw(n)))
   p = p_value.of(observed, distribution, alternative, tie_tolerance)
   PermutationTest { observed, p_value: p, alternative, distribution, path: stream.path }
 }
@@ -426,48 +424,6 @@ fn column<T: Copy>(pairs: [Group<T>], at: Size) -> List<T> {
   claim every i, pair in pairs { identical(result[i], pair.rows[at]) }
 
   pairs.map(pair => pair.rows[at])
-}
-
-// An analysis makes these once, since writing and hashing a path costs more than a small group's
-// draws do.
-fn series_of<T: Copy>(stream: Stream, groups: [Group<T>], label: Str) -> List<Series> {
-  claim result.size == groups.size
-
-  groups.map(group => Series.new(stream.path.child(group.name), label))
-}
-
-// These two spell out their sizes, and don't use `has_same_shape`, because a program that adds this
-// package can only use plain claims to show that the indexes above are in range.
-fn bootstrap_each<T: Copy>(
-  series: [Series],
-  groups: [Group<T>],
-  replicate: Size,
-) -> List<Group<T>> {
-  require series.size == groups.size
-
-  claim result.size == groups.size
-  claim every i in 0..groups.size { result[i].rows.size == groups[i].rows.size }
-  claim SeedPath.text never called  // This runs for every replicate, and a path can be long.
-
-  numeral = Numeral(replicate)
-  List.filled_by(groups.size, i => Group {
-    name: groups[i].name,
-    rows: pick_rows(series[i], numeral, groups[i].rows),
-  })
-}
-
-fn shuffle_each<T: Copy>(series: [Series], groups: [Group<T>], replicate: Size) -> List<Group<T>> {
-  require series.size == groups.size
-
-  claim result.size == groups.size
-  claim every i in 0..groups.size { result[i].rows.size == groups[i].rows.size }
-  claim SeedPath.text never called  // This runs for every replicate, and a path can be long.
-
-  numeral = Numeral(replicate)
-  List.filled_by(groups.size, i => Group {
-    name: groups[i].name,
-    rows: shuffle_rows(series[i], numeral, groups[i].rows),
-  })
 }
 
 fn observe_groups<T: Copy, E>(

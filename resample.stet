@@ -4,11 +4,12 @@ pub module
 
 must only panic explicitly
 
+import ./draws { GroupedResampler, Resampler }
 import ./generator { Generator }
 import ./p_value
 import ./percentile
 import ./seed_path
-import ./stream as streams { Numeral, Series }
+import ./stream as streams
 
 part grouped, proofs/grouped, proofs/intervals
 
@@ -25,10 +26,6 @@ pub type Count = Size where it >= 1
 
 // This leaves room for a statistic to lose six of its digits, as a difference of close means can.
 pub const default_tie_tolerance = 1e-9
-
-// Replicate r is drawn on the child whose name is one of these and then r.
-const bootstrap_label = "bootstrap-"
-const shuffle_label = "permutation-"
 
 // A NaN has no rank, and to skip it can bias the answer. So a test refuses any, and an interval
 // only leaves out a few, which it reports.
@@ -77,7 +74,7 @@ pub fn bootstrap_indices(stream: Stream, size: Size, replicate: Size) -> Resampl
   claim Generator.below.calls.size == size
   claim every i, call in Generator.below.calls { call.result == some(result.values[i]) }
 
-  indices = pick_indices(Series.new(stream.path, bootstrap_label), Numeral(replicate), size)
+  indices = draws.bootstrap_indices(stream.path, size, replicate)
   Resample { values: indices, path: stream.path, replicate }
 }
 
@@ -95,7 +92,7 @@ pub fn bootstrap<T: Copy>(stream: Stream, dataset: [T], replicate: Size) -> Resa
 
   claim result.path == stream.path and result.replicate == replicate
 
-  values = pick_rows(Series.new(stream.path, bootstrap_label), Numeral(replicate), dataset)
+  values = Resampler.new(:bootstrap, stream.path).draw(dataset, replicate)
   Resample { values, path: stream.path, replicate }
 }
 
@@ -105,32 +102,8 @@ pub fn shuffle<T: Copy>(stream: Stream, dataset: [T], replicate: Size) -> Resamp
   claim is_permutation(result.values, dataset)
   claim result.path == stream.path and result.replicate == replicate
 
-  values = shuffle_rows(Series.new(stream.path, shuffle_label), Numeral(replicate), dataset)
+  values = Resampler.new(:shuffle, stream.path).draw(dataset, replicate)
   Resample { values, path: stream.path, replicate }
-}
-
-fn pick_indices(series: Series, replicate: Numeral, size: Size) -> List<Int> {
-  claim result.size == size and every index in result { 0 <= index < size }
-
-  var draws = series.generator(replicate), indices = List<Int>()
-  indices.reserve(size)
-  for _ in 0..size { indices.push(draws.below(size)) }
-  indices
-}
-
-fn pick_rows<T: Copy>(series: Series, replicate: Numeral, dataset: [T]) -> List<T> {
-  claim result.size == dataset.size
-
-  pick_indices(series, replicate, dataset.size).map(index => dataset[index])
-}
-
-fn shuffle_rows<T: Copy>(series: Series, replicate: Numeral, dataset: [T]) -> List<T> {
-  claim result.size == dataset.size
-  claim is_permutation(result, dataset)
-
-  var draws = series.generator(replicate), values = copy dataset
-  for last in reverse 1..values.size { values.swap(last, draws.below(last + 1)) }
-  values
 }
 
 // To get the same interval again, repeat the call with `Stream.at(path)`.
@@ -187,9 +160,8 @@ pub fn bootstrap_interval<T: Copy, E>(
   }
 
   observed = observe(dataset, statistic)
-  series = Series.new(stream.path, bootstrap_label)
-  estimates =
-    estimates_of(replicates, level, n => statistic(pick_rows(series, Numeral(n), dataset)))
+  bootstraps = Resampler.new(:bootstrap, stream.path)
+  estimates = estimates_of(replicates, level, n => statistic(bootstraps.draw(dataset, n)))
   interval_from(estimates, observed, level, stream.path)
 }
 
@@ -238,9 +210,8 @@ pub fn permutation_test<T: Copy, E>(
   }
 
   observed = observe(dataset, statistic)
-  series = Series.new(stream.path, shuffle_label)
-  distribution =
-    distribution_of(permutations, n => statistic(shuffle_rows(series, Numeral(n), dataset)))
+  shuffles = Resampler.new(:shuffle, stream.path)
+  distribution = distribution_of(permutations, n => statistic(shuffles.draw(dataset, n)))
   p = p_value.of(observed, distribution, alternative, tie_tolerance)
   PermutationTest { observed, p_value: p, alternative, distribution, path: stream.path }
 }

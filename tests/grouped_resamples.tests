@@ -103,3 +103,13 @@ test "an empty list of groups comes back empty" {
 }
 
 expect "{Problem.repeated_group_name("")}" == `more than one group is named ""`
+
+// This only compiles if a row may be a borrow, and if a resample doesn't borrow its groups.
+fn resample_twice<T: Copy>(stream: Stream, groups: [Group<T>]) -> List<Group<T>> {
+  resample.grouped_shuffle(stream, resample.grouped_bootstrap(stream, groups, 0).values, 0).values
+}
+
+test "a group's rows can be borrowed" {
+  groups = [Group<Str> { name: "a", rows: ["ann", "ann"] }]
+  expect resample_twice(Stream.new(1), groups) == groups
+}

@@ -86,3 +86,10 @@ test "every bootstrap of three rows and every order of four is about equally lik
   expect bootstraps.size == 27 and bootstraps.all((_, count) => 150 <= count <= 250)
   expect orders.size == 24 and orders.all((_, count) => 150 <= count <= 250)
 }
+
+// This only compiles if a row may be a borrow, and if a resample doesn't borrow its dataset.
+fn resample_twice<T: Copy>(stream: Stream, dataset: [T]) -> List<T> {
+  resample.shuffle(stream, resample.bootstrap(stream, dataset, 0).values, 0).values
+}
+
+expect resample_twice(Stream.new(1), ["ann", "ann"]) == ["ann", "ann"]
