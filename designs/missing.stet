@@ -1,0 +1,157 @@
+// The test of paired lists in which some measurements are missing.
+
+part of resample
+
+// To get the same p-value again, repeat the call with `Stream.at(path)`.
+pub data CompletePairsTest {
+  observed: F64,  // The statistic of the complete pairs.
+  p_value: F64,
+  alternative: Alternative,
+  distribution: List<F64>,  // The statistic of each shuffle, by its replicate number.
+  path: SeedPath,
+  pairs_used: Size,
+  left_out: List<Size>,  // The positions of the incomplete pairs, from 0, in rising order.
+}
+
+// Tests whether paired rows differ, as `paired_test` does, but leaves out each pair that has a
+// missing entry. The statistic gets only the complete pairs, in the caller's order.
+pub fn complete_pairs_test<T: Copy, E>(
+  stream: Stream,
+  first: [T?],
+  second: [T?],
+  statistic: readonly fn([T], [T]) -> F64 fails E,
+  alternative: Alternative = :two_sided,
+  permutations: Count = 9999,
+  tie_tolerance: TieTolerance = default_tie_tolerance,
+) -> CompletePairsTest fails Problem | E uses nothing {
+  claim if first.size != second.size {
+    fails
+  } else {
+    used = sort_out_pairs(first, second).0
+    succeeds
+      == (not used.is_empty()
+        and statistic(column(used, 0), column(used, 1)) returns own
+        and not own.is_nan()
+        and every n in 0..permutations {
+          pairs = grouped_shuffle(stream, used, n).values
+          statistic(column(pairs, 0), column(pairs, 1)) returns value and not value.is_nan()
+        })
+  }
+
+  claim if succeeds {
+    result.path == stream.path and result.distribution.size == permutations
+  }
+
+  claim if succeeds { 1.0 / F64(permutations + 1) <= result.p_value <= 1.0 }
+  claim if succeeds {
+    result.alternative == alternative
+      and result.p_value
+        == p_value.by_the_rule(result.observed, result.distribution, alternative, tie_tolerance)
+  }
+
+  claim if succeeds {
+    used = sort_out_pairs(first, second).0
+    identical(result.observed, statistic(column(used, 0), column(used, 1)))
+  }
+
+  claim if succeeds {
+    every n, value in result.distribution {
+      pairs = grouped_shuffle(stream, sort_out_pairs(first, second).0, n).values
+      identical(value, statistic(column(pairs, 0), column(pairs, 1)))
+    }
+  }
+
+  // Every pair is accounted for, and the report has just the incomplete ones.
+  claim if succeeds {
+    result.pairs_used == complete_positions(first, second, first.size).size
+      and result.pairs_used + result.left_out.size == first.size
+  }
+
+  claim if succeeds {
+    every i: Size {
+      result.left_out.has(i) == (i < first.size and (first[i] is none or second[i] is none))
+    }
+  }
+
+  claim if succeeds {
+    every k in 1..result.left_out.size { result.left_out[k - 1] < result.left_out[k] }
+  }
+
+  if first.size != second.size { fail Problem.unequal_sizes(first.size, second.size) }
+  (complete, left_out) = sort_out_pairs(first, second)
+  PermutationTest { observed, p_value: p, distribution, path, .. } = within_groups_test(
+    stream,
+    complete,
+    pairs => statistic(column(pairs, 0), column(pairs, 1)),
+    alternative,
+    permutations,
+    tie_tolerance,
+  )
+
+  CompletePairsTest {
+    observed,
+    p_value: p,
+    alternative,
+    distribution,
+    path,
+    pairs_used: complete.size,
+    left_out,
+  }
+}
+
+// Returns the complete pairs, and the positions of the others. A pair is named by its position in
+// the caller's lists, since renumbering would let one missing entry shift every later pair's draws.
+fn sort_out_pairs<T: Copy>(first: [T?], second: [T?]) -> (List<Group<T>>, List<Size>) {
+  require first.size == second.size
+
+  claim every pair in result.0 { pair.rows.size == 2 }
+  claim has_distinct_names(result.0)
+  claim result.0.size == complete_positions(first, second, first.size).size
+  claim every k, i in complete_positions(first, second, first.size) {
+    pair = result.0[k]
+    pair.name == decimal(i)
+      and identical(some(pair.rows[0]), first[i])
+      and identical(some(pair.rows[1]), second[i])
+  }
+
+  claim result.0.size + result.1.size == first.size
+  claim every i: Size {
+    result.1.has(i) == (i < first.size and (first[i] is none or second[i] is none))
+  }
+
+  claim every k in 1..result.1.size { result.1[k - 1] < result.1[k] }
+
+  var complete = List<Group<T>>(), left_out = List<Size>()
+  for i in 0..first.size {
+    invariant complete.size == complete_positions(first, second, i).size
+    invariant every k, at in complete_positions(first, second, i) {
+      complete[k].name == decimal(at)
+        and complete[k].rows.size == 2
+        and identical(some(complete[k].rows[0]), first[at])
+        and identical(some(complete[k].rows[1]), second[at])
+    }
+
+    if first[i] is some(one) and second[i] is some(other) {
+      complete.push(Group { name: "{i}", rows: [one, other] })
+    } else {
+      left_out.push(i)
+    }
+  }
+
+  (complete, left_out)
+}
+
+// The positions below `end` at which both lists have a measurement.
+spec fn complete_positions<T: Copy>(first: [T?], second: [T?], end: Int) -> [Int] {
+  decreases end
+
+  claim every at in result { 0 <= at < end and at < first.size and at < second.size }
+  claim every k in 0..result.size {
+    every j in 0..k { result[j] < result[k] }
+  }
+
+  if end <= 0 { return [] }
+  earlier = complete_positions(first, second, end - 1)
+  is_complete = first.get(end - 1) is some(some(_)) and second.get(end - 1) is some(some(_))
+  if is_complete { earlier + [end - 1] } else { earlier }
+}

@@ -1,0 +1,112 @@
+// The calls that compare two unrelated lists of rows.
+
+part of resample
+
+// Returns a percentile interval for a statistic that compares two unrelated groups, which are
+// named "first" and "second".
+pub fn two_sample_interval<T: Copy, E>(
+  stream: Stream,
+  first: [T],
+  second: [T],
+  statistic: readonly fn([T], [T]) -> F64 fails E,
+  level: Level = 0.95,
+  replicates: Count = 9999,
+) -> Interval fails Problem | E uses nothing {
+  spec is_usable = not first.is_empty()
+    and not second.is_empty()
+    and percentile.is_enough(replicates, level)
+    and statistic(first, second) returns own
+    and not own.is_nan()
+
+  claim if fails and is_usable and every n in 0..replicates {
+    one = bootstrap(stream.child("first"), first, n).values
+    other = bootstrap(stream.child("second"), second, n).values
+    statistic(one, other) returns _
+  } {
+    any nans: List<Size> {
+      are_too_many(nans, replicates, level) and every n in nans {
+        one = bootstrap(stream.child("first"), first, n).values
+        other = bootstrap(stream.child("second"), second, n).values
+        statistic(one, other) returns value and value.is_nan()
+      }
+    }
+  }
+
+  claim if succeeds {
+    is_usable and result.path == stream.path and result.level == level
+  }
+
+  claim if succeeds { result.has_replicates(replicates) }
+  claim if succeeds {
+    result.low <= result.high
+      and percentile.is_central(result.low, result.high, result.distribution, level)
+      and percentile.is_at_rank(result.low, result.high, result.distribution, level)
+  }
+
+  claim if succeeds {
+    identical(result.observed, statistic(first, second)) and every n in 0..replicates {
+      one = bootstrap(stream.child("first"), first, n).values
+      other = bootstrap(stream.child("second"), second, n).values
+      result.accounts_for(n, statistic(one, other))
+    }
+  }
+
+  if first.is_empty() { fail Problem.empty_group("first") }
+  if second.is_empty() { fail Problem.empty_group("second") }
+  observed = observe(first, rows => statistic(rows, second))
+  one = Resampler.new(:bootstrap, stream.child("first").path)
+  other = Resampler.new(:bootstrap, stream.child("second").path)
+  estimates =
+    estimates_of(replicates, level, n => statistic(one.draw(first, n), other.draw(second, n)))
+  interval_from(estimates, observed, level, stream.path)
+}
+
+// Tests whether two groups differ, by shuffling their rows together and dealing them back into
+// groups of the same sizes.
+pub fn two_sample_test<T: Copy, E>(
+  stream: Stream,
+  first: [T],
+  second: [T],
+  statistic: readonly fn([T], [T]) -> F64 fails E,
+  alternative: Alternative = :two_sided,
+  permutations: Count = 9999,
+  tie_tolerance: TieTolerance = default_tie_tolerance,
+) -> PermutationTest fails Problem | E uses nothing {
+  claim succeeds
+    == (not first.is_empty()
+      and not second.is_empty()
+      and statistic(first, second) returns own
+      and not own.is_nan()
+      and every n in 0..permutations {
+        rows = shuffle(stream, first + second, n).values
+        statistic(rows[..first.size], rows[first.size..]) returns value and not value.is_nan()
+      })
+
+  claim if succeeds {
+    result.path == stream.path and result.distribution.size == permutations
+  }
+
+  claim if succeeds { 1.0 / F64(permutations + 1) <= result.p_value <= 1.0 }
+  claim if succeeds {
+    result.alternative == alternative
+      and result.p_value
+        == p_value.by_the_rule(result.observed, result.distribution, alternative, tie_tolerance)
+  }
+
+  claim if succeeds {
+    identical(result.observed, statistic(first, second)) and every n, value in result.distribution {
+      rows = shuffle(stream, first + second, n).values
+      identical(value, statistic(rows[..first.size], rows[first.size..]))
+    }
+  }
+
+  if first.is_empty() or second.is_empty() { fail Problem.empty_dataset }
+  permutation_test(
+    stream,
+    first + second,
+    rows => statistic(rows[..first.size], rows[first.size..]),
+    alternative,
+    permutations,
+    tie_tolerance,
+  )
+}
