@@ -68,6 +68,8 @@ pub fn draw_groups<T: Copy>(
 
 // Returns the rows that one bootstrap picks from a dataset of this size.
 pub fn bootstrap_indices(path: SeedPath, size: Size, replicate: Size) -> List<Int> {
+  claim result.size == size and every index in result { 0 <= index < size }
+
   pick_indices(Method.bootstrap.series_on(path), size, Numeral(replicate))
 }
 

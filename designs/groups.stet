@@ -131,28 +131,25 @@ pub fn within_groups_test<T: Copy, E>(
         statistic(grouped_shuffle(stream, groups, n).values) returns value and not value.is_nan()
       })
 
-  claim if succeeds {
-    result.path == stream.path and result.distribution.size == permutations
-  }
-
-  claim if succeeds { 1.0 / F64(permutations + 1) <= result.p_value <= 1.0 }
-  claim if succeeds {
-    result.alternative == alternative
-      and result.p_value
-        == p_value.by_the_rule(result.observed, result.distribution, alternative, tie_tolerance)
-  }
-
+  claim if succeeds { result.distribution.size == permutations }
+  claim if succeeds { result.is_sound(stream, alternative, tie_tolerance) }
   claim if succeeds {
     identical(result.observed, statistic(groups)) and every n, value in result.distribution {
       identical(value, statistic(grouped_shuffle(stream, groups, n).values))
     }
   }
 
-  observed = observe_groups(groups, statistic)
+  check_groups(groups)
+  observed = statistic(groups)
   shuffles = GroupedResampler.new(:shuffle, stream.path, groups)
-  distribution = distribution_of(permutations, n => statistic(shuffles.draw(n)))
-  p = p_value.of(observed, distribution, alternative, tie_tolerance)
-  PermutationTest { observed, p_value: p, alternative, distribution, path: stream.path }
+  test_from(
+    stream,
+    observed,
+    alternative,
+    permutations,
+    tie_tolerance,
+    n => statistic(shuffles.draw(n)),
+  )
 }
 
 fn observe_groups<T: Copy, E>(
@@ -162,12 +159,18 @@ fn observe_groups<T: Copy, E>(
   claim succeeds == (can_be_analyzed(groups) and statistic(groups) returns own and not own.is_nan())
   claim if succeeds { identical(result, statistic(groups)) }
 
+  check_groups(groups)
+  observe(groups, statistic)
+}
+
+fn check_groups<T: Copy>(groups: [Group<T>]) fails Problem {
+  claim succeeds == can_be_analyzed(groups)
+
+  if groups.is_empty() { fail Problem.empty_dataset }
   check_names(groups)
   for group in groups {
     if group.rows.is_empty() { fail Problem.empty_group(group.name) }
   }
-
-  observe(groups, statistic)
 }
 
 // Two groups with one name would share a child, and so be drawn in step.

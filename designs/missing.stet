@@ -38,15 +38,9 @@ pub fn complete_pairs_test<T: Copy, E>(
         })
   }
 
+  claim if succeeds { result.distribution.size == permutations }
   claim if succeeds {
-    result.path == stream.path and result.distribution.size == permutations
-  }
-
-  claim if succeeds { 1.0 / F64(permutations + 1) <= result.p_value <= 1.0 }
-  claim if succeeds {
-    result.alternative == alternative
-      and result.p_value
-        == p_value.by_the_rule(result.observed, result.distribution, alternative, tie_tolerance)
+    result.without_report().is_sound(stream, alternative, tie_tolerance)
   }
 
   claim if succeeds {
@@ -139,6 +133,16 @@ fn sort_out_pairs<T: Copy>(first: [T?], second: [T?]) -> (List<Group<T>>, List<S
   }
 
   (complete, left_out)
+}
+
+spec fn CompletePairsTest.without_report(self) -> PermutationTest {
+  PermutationTest {
+    observed: @observed,
+    p_value: @p_value,
+    alternative: @alternative,
+    distribution: @distribution,
+    path: @path,
+  }
 }
 
 // The positions below `end` at which both lists have a measurement.

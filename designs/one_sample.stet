@@ -112,28 +112,25 @@ pub fn permutation_test<T: Copy, E>(
         statistic(shuffle(stream, dataset, n).values) returns value and not value.is_nan()
       })
 
-  claim if succeeds {
-    result.path == stream.path and result.distribution.size == permutations
-  }
-
-  claim if succeeds { 1.0 / F64(permutations + 1) <= result.p_value <= 1.0 }
-  claim if succeeds {
-    result.alternative == alternative
-      and result.p_value
-        == p_value.by_the_rule(result.observed, result.distribution, alternative, tie_tolerance)
-  }
-
+  claim if succeeds { result.distribution.size == permutations }
+  claim if succeeds { result.is_sound(stream, alternative, tie_tolerance) }
   claim if succeeds {
     identical(result.observed, statistic(dataset)) and every n, value in result.distribution {
       identical(value, statistic(shuffle(stream, dataset, n).values))
     }
   }
 
-  observed = observe(dataset, statistic)
+  if dataset.is_empty() { fail Problem.empty_dataset }
+  observed = statistic(dataset)
   shuffles = Resampler.new(:shuffle, stream.path)
-  distribution = distribution_of(permutations, n => statistic(shuffles.draw(dataset, n)))
-  p = p_value.of(observed, distribution, alternative, tie_tolerance)
-  PermutationTest { observed, p_value: p, alternative, distribution, path: stream.path }
+  test_from(
+    stream,
+    observed,
+    alternative,
+    permutations,
+    tie_tolerance,
+    n => statistic(shuffles.draw(dataset, n)),
+  )
 }
 
 fn observe<T: Copy, E>(dataset: [T], statistic: readonly fn([T]) -> F64 fails E) -> F64

@@ -22,17 +22,8 @@ pub fn paired_test<T: Copy, E>(
         statistic(column(pairs, 0), column(pairs, 1)) returns value and not value.is_nan()
       })
 
-  claim if succeeds {
-    result.path == stream.path and result.distribution.size == permutations
-  }
-
-  claim if succeeds { 1.0 / F64(permutations + 1) <= result.p_value <= 1.0 }
-  claim if succeeds {
-    result.alternative == alternative
-      and result.p_value
-        == p_value.by_the_rule(result.observed, result.distribution, alternative, tie_tolerance)
-  }
-
+  claim if succeeds { result.distribution.size == permutations }
+  claim if succeeds { result.is_sound(stream, alternative, tie_tolerance) }
   claim if succeeds { identical(result.observed, statistic(first, second)) }
   claim if succeeds {
     every n, value in result.distribution {
