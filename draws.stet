@@ -39,6 +39,7 @@ pub fn GroupedResampler.new(
 ) -> GroupedResampler<T> {
   from groups
 
+  claim result.method == method and identical(result.groups, groups)
   claim result.groups.size == groups.size
   claim every i in 0..groups.size { result.groups[i].rows.size == groups[i].rows.size }
 

@@ -13,78 +13,69 @@ pub data Interval {
   left_out: List<Size> = [],  // The replicates whose statistic is NaN, from 0, in rising order.
 }
 
-// Returns the statistic of every replicate, and fails as soon as too many of them are NaN. None is
-// drawn again, since each has to stay the resample of its number.
-fn estimates_of<E>(
-  count: Count,
+// What every interval promises. It has its stream's path and the caller's level, reports on every
+// replicate without leaving out too many, and has its ends at README.md's ranks.
+spec fn Interval.is_sound(self, path: SeedPath, level: Level, replicates: Count) -> Bool {
+  @path == path
+    and @level == level
+    and @has_replicates(replicates)
+    and @low <= @high
+    and percentile.is_central(@low, @high, @distribution, level)
+    and percentile.is_at_rank(@low, @high, @distribution, level)
+}
+
+// Ranks the replicates' statistics, apart from those that are NaN, and fails as soon as there are
+// too many of those. None is drawn again, since each has to stay the resample of its number.
+fn interval_from<E>(
+  path: SeedPath,
+  observed: F64,
   level: Level,
+  replicates: Count,
   statistic_of: readonly fn(Size) -> F64 fails E,
-) -> List<F64> fails Problem | E {
-  claim if fails and percentile.is_enough(count, level) {
-    (any n in 0..count { statistic_of(n) fails }) or any nans: List<Size> {
-      are_too_many(nans, count, level)
+) -> Interval fails Problem | E {
+  claim if fails and not observed.is_nan() and percentile.is_enough(replicates, level) {
+    (any n in 0..replicates { statistic_of(n) fails }) or any nans: List<Size> {
+      are_too_many(nans, replicates, level)
         and every n in nans { statistic_of(n) returns value and value.is_nan() }
     }
   }
 
   claim if succeeds {
-    can_leave_out(count, level, result.count(value => value.is_nan()))
+    not observed.is_nan() and result.is_sound(path, level, replicates)
   }
 
   claim if succeeds {
-    result.size == count and every n, value in result { identical(value, statistic_of(n)) }
-  }
-
-  needed = percentile.estimates_needed(level)
-  if count < needed { fail Problem.too_few_replicates(needed) }
-
-  most_nans = min(count / 100, count - needed)
-  var estimates = List<F64>(), nans = List<Size>()
-  for replicate in 0..count {
-    invariant every n, value in estimates { statistic_of(n) returns own and identical(own, value) }
-    invariant nans.size == estimates.count(value => value.is_nan()) <= most_nans
-    invariant are_replicates(nans, replicate)
-    invariant every n in nans { statistic_of(n) returns value and value.is_nan() }
-
-    value = statistic_of(replicate)
-    if value.is_nan() { nans.push(replicate) }
-    if nans.size > most_nans {
-      prove are_too_many(nans, count, level)
-      fail Problem.nan_for_replicate(nans[0])
+    identical(result.observed, observed) and every n in 0..replicates {
+      statistic_of(n) returns value and result.accounts_for(n, value)
     }
-
-    estimates.push(value)
   }
 
-  estimates
-}
+  claim if succeeds { result.is_ranked() }
 
-// Leaves out the estimates that are NaN, and ranks the rest.
-fn interval_from(estimates: [F64], observed: F64, level: Level, path: SeedPath) -> Interval {
-  proved require can_leave_out(estimates.size, level, estimates.count(value => value.is_nan()))
+  if observed.is_nan() { fail Problem.nan_for_dataset }
+  needed = percentile.estimates_needed(level)
+  if replicates < needed { fail Problem.too_few_replicates(needed) }
 
-  claim identical(result.observed, observed) and result.level == level and result.path == path
-  claim result.low <= result.high
-    and percentile.is_central(result.low, result.high, result.distribution, level)
-    and percentile.is_at_rank(result.low, result.high, result.distribution, level)
-
-  claim result.has_replicates(estimates.size)
-  claim every n, estimate in estimates { result.accounts_for(n, estimate) }
-  claim identical(result.distribution, estimates.filter(estimate => not estimate.is_nan()))
-  claim result.left_out == range_list(0, estimates.size).filter(n => estimates[n].is_nan())
-
+  most_nans = min(replicates / 100, replicates - needed)
   var distribution = List<F64>(), left_out = List<Size>()
-  for replicate, estimate in estimates {
-    invariant left_out.size == estimates[..replicate].count(value => value.is_nan())
-    invariant distribution.size + left_out.size == replicate
-    invariant every n in left_out { n < replicate }
+  for replicate in 0..replicates {
+    invariant distribution.size + left_out.size == replicate and left_out.size <= most_nans
+    invariant are_replicates(left_out, replicate)
+    invariant every value in distribution { not value.is_nan() }
+    invariant every n in left_out { statistic_of(n) returns value and value.is_nan() }
     invariant every n in 0..replicate {
       at = n - left_out.count(m => m < n)
-      left_out.has(n) == estimates[n].is_nan()
-        and (estimates[n].is_nan() or identical(distribution.get(at), some(estimates[n])))
+      statistic_of(n) returns value
+        and left_out.has(n) == value.is_nan()
+        and (value.is_nan() or identical(distribution.get(at), some(value)))
     }
 
-    if estimate.is_nan() { left_out.push(replicate) } else { distribution.push(estimate) }
+    value = statistic_of(replicate)
+    if value.is_nan() { left_out.push(replicate) } else { distribution.push(value) }
+    if left_out.size > most_nans {
+      prove are_too_many(left_out, replicates, level)
+      fail Problem.nan_for_replicate(left_out[0])
+    }
   }
 
   (low, high) = percentile.ends(distribution, level)
@@ -127,4 +118,11 @@ spec fn Interval.accounts_for(self, replicate: Int, statistic: F64) -> Bool {
   at = replicate - @left_out.count(n => n < replicate)
   @left_out.has(replicate) == statistic.is_nan()
     and (statistic.is_nan() or identical(@distribution.get(at), some(statistic)))
+}
+
+// The distribution alone decides the ends, even where 0.0 ties with -0.0.
+spec fn Interval.is_ranked(self) -> Bool {
+  @distribution.size >= percentile.estimates_needed(@level)
+    and (every value in @distribution { not value.is_nan() })
+    and identical((@low, @high), percentile.ends(@distribution, @level))
 }

@@ -18,11 +18,11 @@ pub data PermutationTest {
 // can't use a spec function to show that an index is in range.
 spec fn PermutationTest.is_sound(
   self,
-  stream: Stream,
+  path: SeedPath,
   alternative: Alternative,
   tie_tolerance: TieTolerance,
 ) -> Bool {
-  @path == stream.path
+  @path == path
     and @alternative == alternative
     and 1.0 / F64(@distribution.size + 1) <= @p_value <= 1.0
     and @p_value == p_value.by_the_rule(@observed, @distribution, alternative, tie_tolerance)
@@ -30,7 +30,7 @@ spec fn PermutationTest.is_sound(
 
 // Ranks the observed statistic among the shuffles', and fails at the first that's NaN.
 fn test_from<E>(
-  stream: Stream,
+  path: SeedPath,
   observed: F64,
   alternative: Alternative,
   permutations: Count,
@@ -41,7 +41,7 @@ fn test_from<E>(
     == (not observed.is_nan()
       and every n in 0..permutations { statistic_of(n) returns value and not value.is_nan() })
   claim if succeeds { result.distribution.size == permutations }
-  claim if succeeds { result.is_sound(stream, alternative, tie_tolerance) }
+  claim if succeeds { result.is_sound(path, alternative, tie_tolerance) }
   claim if succeeds {
     identical(result.observed, observed)
       and every n, value in result.distribution { identical(value, statistic_of(n)) }
@@ -57,5 +57,5 @@ fn test_from<E>(
   }
 
   p = p_value.of(observed, distribution, alternative, tie_tolerance)
-  PermutationTest { observed, p_value: p, alternative, distribution, path: stream.path }
+  PermutationTest { observed, p_value: p, alternative, distribution, path }
 }

@@ -38,6 +38,7 @@ pub fn the_path_reproduces_an_interval(
     return proof_only(false)
   }
 
+  proof resample.agreeing_replicates_give_one_interval(given, again, count)
   proof_only(identical(again, given) and again == given)
 }
 
@@ -235,6 +236,7 @@ pub fn the_path_reproduces_a_grouped_interval(
     return proof_only(false)
   }
 
+  proof resample.agreeing_replicates_give_one_interval(given, again, count)
   proof_only(identical(again, given) and again == given)
 }
 
@@ -254,6 +256,7 @@ pub fn the_path_reproduces_a_two_sample_interval(
     return proof_only(false)
   }
 
+  proof resample.agreeing_replicates_give_one_interval(given, again, count)
   proof_only(identical(again, given) and again == given)
 }
 

@@ -91,14 +91,7 @@ pub fn grouped_interval<T: Copy, E>(
   }
 
   claim if succeeds {
-    is_usable and result.path == stream.path and result.level == level
-  }
-
-  claim if succeeds { result.has_replicates(replicates) }
-  claim if succeeds {
-    result.low <= result.high
-      and percentile.is_central(result.low, result.high, result.distribution, level)
-      and percentile.is_at_rank(result.low, result.high, result.distribution, level)
+    is_usable and result.is_sound(stream.path, level, replicates)
   }
 
   claim if succeeds {
@@ -107,10 +100,16 @@ pub fn grouped_interval<T: Copy, E>(
     }
   }
 
-  observed = observe_groups(groups, statistic)
+  check_groups(groups)
+  observed = statistic(groups)
   bootstraps = GroupedResampler.new(:bootstrap, stream.path, groups)
-  estimates = estimates_of(replicates, level, n => statistic(bootstraps.draw(n)))
-  interval_from(estimates, observed, level, stream.path)
+  prove every n in 0..replicates {
+    if grouped_bootstrap(stream, groups, n) returns drawn {
+      identical(bootstraps.draw(n), drawn.values)
+    }
+  }
+
+  interval_from(stream.path, observed, level, replicates, n => statistic(bootstraps.draw(n)))
 }
 
 // Tests whether the order of the rows within their groups matters to a statistic, by comparing the
@@ -132,7 +131,7 @@ pub fn within_groups_test<T: Copy, E>(
       })
 
   claim if succeeds { result.distribution.size == permutations }
-  claim if succeeds { result.is_sound(stream, alternative, tie_tolerance) }
+  claim if succeeds { result.is_sound(stream.path, alternative, tie_tolerance) }
   claim if succeeds {
     identical(result.observed, statistic(groups)) and every n, value in result.distribution {
       identical(value, statistic(grouped_shuffle(stream, groups, n).values))
@@ -143,24 +142,13 @@ pub fn within_groups_test<T: Copy, E>(
   observed = statistic(groups)
   shuffles = GroupedResampler.new(:shuffle, stream.path, groups)
   test_from(
-    stream,
+    stream.path,
     observed,
     alternative,
     permutations,
     tie_tolerance,
     n => statistic(shuffles.draw(n)),
   )
-}
-
-fn observe_groups<T: Copy, E>(
-  groups: [Group<T>],
-  statistic: readonly fn([Group<T>]) -> F64 fails E,
-) -> F64 fails Problem | E {
-  claim succeeds == (can_be_analyzed(groups) and statistic(groups) returns own and not own.is_nan())
-  claim if succeeds { identical(result, statistic(groups)) }
-
-  check_groups(groups)
-  observe(groups, statistic)
 }
 
 fn check_groups<T: Copy>(groups: [Group<T>]) fails Problem {

@@ -40,7 +40,7 @@ pub fn complete_pairs_test<T: Copy, E>(
 
   claim if succeeds { result.distribution.size == permutations }
   claim if succeeds {
-    result.without_report().is_sound(stream, alternative, tie_tolerance)
+    result.without_report().is_sound(stream.path, alternative, tie_tolerance)
   }
 
   claim if succeeds {

@@ -72,14 +72,7 @@ pub fn bootstrap_interval<T: Copy, E>(
   }
 
   claim if succeeds {
-    is_usable and result.path == stream.path and result.level == level
-  }
-
-  claim if succeeds { result.has_replicates(replicates) }
-  claim if succeeds {
-    result.low <= result.high
-      and percentile.is_central(result.low, result.high, result.distribution, level)
-      and percentile.is_at_rank(result.low, result.high, result.distribution, level)
+    is_usable and result.is_sound(stream.path, level, replicates)
   }
 
   claim if succeeds {
@@ -88,10 +81,16 @@ pub fn bootstrap_interval<T: Copy, E>(
     }
   }
 
-  observed = observe(dataset, statistic)
+  if dataset.is_empty() { fail Problem.empty_dataset }
+  observed = statistic(dataset)
   bootstraps = Resampler.new(:bootstrap, stream.path)
-  estimates = estimates_of(replicates, level, n => statistic(bootstraps.draw(dataset, n)))
-  interval_from(estimates, observed, level, stream.path)
+  interval_from(
+    stream.path,
+    observed,
+    level,
+    replicates,
+    n => statistic(bootstraps.draw(dataset, n)),
+  )
 }
 
 // Tests whether the order of the rows matters to a statistic, by comparing the dataset with
@@ -113,7 +112,7 @@ pub fn permutation_test<T: Copy, E>(
       })
 
   claim if succeeds { result.distribution.size == permutations }
-  claim if succeeds { result.is_sound(stream, alternative, tie_tolerance) }
+  claim if succeeds { result.is_sound(stream.path, alternative, tie_tolerance) }
   claim if succeeds {
     identical(result.observed, statistic(dataset)) and every n, value in result.distribution {
       identical(value, statistic(shuffle(stream, dataset, n).values))
@@ -124,19 +123,11 @@ pub fn permutation_test<T: Copy, E>(
   observed = statistic(dataset)
   shuffles = Resampler.new(:shuffle, stream.path)
   test_from(
-    stream,
+    stream.path,
     observed,
     alternative,
     permutations,
     tie_tolerance,
     n => statistic(shuffles.draw(dataset, n)),
   )
-}
-
-fn observe<T: Copy, E>(dataset: [T], statistic: readonly fn([T]) -> F64 fails E) -> F64
-    fails Problem | E {
-  if dataset.is_empty() { fail Problem.empty_dataset }
-  observed = statistic(dataset)
-  if observed.is_nan() { fail Problem.nan_for_dataset }
-  observed
 }

@@ -23,7 +23,7 @@ pub fn paired_test<T: Copy, E>(
       })
 
   claim if succeeds { result.distribution.size == permutations }
-  claim if succeeds { result.is_sound(stream, alternative, tie_tolerance) }
+  claim if succeeds { result.is_sound(stream.path, alternative, tie_tolerance) }
   claim if succeeds { identical(result.observed, statistic(first, second)) }
   claim if succeeds {
     every n, value in result.distribution {

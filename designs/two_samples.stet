@@ -33,14 +33,7 @@ pub fn two_sample_interval<T: Copy, E>(
   }
 
   claim if succeeds {
-    is_usable and result.path == stream.path and result.level == level
-  }
-
-  claim if succeeds { result.has_replicates(replicates) }
-  claim if succeeds {
-    result.low <= result.high
-      and percentile.is_central(result.low, result.high, result.distribution, level)
-      and percentile.is_at_rank(result.low, result.high, result.distribution, level)
+    is_usable and result.is_sound(stream.path, level, replicates)
   }
 
   claim if succeeds {
@@ -53,12 +46,16 @@ pub fn two_sample_interval<T: Copy, E>(
 
   if first.is_empty() { fail Problem.empty_group("first") }
   if second.is_empty() { fail Problem.empty_group("second") }
-  observed = observe(first, rows => statistic(rows, second))
+  observed = statistic(first, second)
   one = Resampler.new(:bootstrap, stream.child("first").path)
   other = Resampler.new(:bootstrap, stream.child("second").path)
-  estimates =
-    estimates_of(replicates, level, n => statistic(one.draw(first, n), other.draw(second, n)))
-  interval_from(estimates, observed, level, stream.path)
+  interval_from(
+    stream.path,
+    observed,
+    level,
+    replicates,
+    n => statistic(one.draw(first, n), other.draw(second, n)),
+  )
 }
 
 // Tests whether two groups differ, by shuffling their rows together and dealing them back into
@@ -83,7 +80,7 @@ pub fn two_sample_test<T: Copy, E>(
       })
 
   claim if succeeds { result.distribution.size == permutations }
-  claim if succeeds { result.is_sound(stream, alternative, tie_tolerance) }
+  claim if succeeds { result.is_sound(stream.path, alternative, tie_tolerance) }
   claim if succeeds {
     identical(result.observed, statistic(first, second)) and every n, value in result.distribution {
       rows = shuffle(stream, first + second, n).values
