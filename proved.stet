@@ -252,6 +252,10 @@ pub fn the_path_reproduces_a_two_sample_interval(
 
   given = resample.two_sample_interval(student, first, second, statistic, level, count)
   grader = from_printed(given.path)
+  prove grader.child("first") == student.child("first")
+  prove grader.child("second") == student.child("second")
+  prove identical(grader.path, student.path)
+  prove resample.two_sample_interval(grader, first, second, statistic, level, count) succeeds
   again = resample.two_sample_interval(grader, first, second, statistic, level, count) catch _ {
     return proof_only(false)
   }

@@ -44,6 +44,9 @@ pub fn two_sample_interval<T: Copy, E>(
     }
   }
 
+  // This is `grouped_interval`, written out for two lists. To call that would copy both lists and
+  // build two Groups for every replicate, which is about 5% slower for a small dataset. The claims
+  // above and `grouped_bootstrap`'s name the same draws, and tests compare the two calls.
   if first.is_empty() { fail Problem.empty_group("first") }
   if second.is_empty() { fail Problem.empty_group("second") }
   observed = statistic(first, second)
