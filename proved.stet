@@ -318,6 +318,11 @@ pub fn no_pair_is_split(stream: Stream, first: [Int], second: [Int], count: Coun
     every value in result { value == 0.0 }
   }
 
+  // Without this step, the proof needs a long search.
+  if first.size == second.size {
+    proof resample.shuffles_keep_or_swap_each_pair(stream, first, second)
+  }
+
   resample.paired_test(
     stream,
     first,

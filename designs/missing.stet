@@ -27,7 +27,7 @@ pub fn complete_pairs_test<T: Copy, E>(
   claim if first.size != second.size {
     fails
   } else {
-    used = sort_out_pairs(first, second).0
+    used = sort_out_pairs(first, second).complete
     succeeds
       == (not used.is_empty()
         and statistic(column(used, 0), column(used, 1)) returns own
@@ -44,13 +44,13 @@ pub fn complete_pairs_test<T: Copy, E>(
   }
 
   claim if succeeds {
-    used = sort_out_pairs(first, second).0
+    used = sort_out_pairs(first, second).complete
     identical(result.observed, statistic(column(used, 0), column(used, 1)))
   }
 
   claim if succeeds {
     every n, value in result.distribution {
-      pairs = grouped_shuffle(stream, sort_out_pairs(first, second).0, n).values
+      pairs = grouped_shuffle(stream, sort_out_pairs(first, second).complete, n).values
       identical(value, statistic(column(pairs, 0), column(pairs, 1)))
     }
   }
@@ -61,18 +61,10 @@ pub fn complete_pairs_test<T: Copy, E>(
       and result.pairs_used + result.left_out.size == first.size
   }
 
-  claim if succeeds {
-    every i: Size {
-      result.left_out.has(i) == (i < first.size and (first[i] is none or second[i] is none))
-    }
-  }
-
-  claim if succeeds {
-    every k in 1..result.left_out.size { result.left_out[k - 1] < result.left_out[k] }
-  }
+  claim if succeeds { are_the_incomplete(result.left_out, first, second) }
 
   if first.size != second.size { fail Problem.unequal_sizes(first.size, second.size) }
-  (complete, left_out) = sort_out_pairs(first, second)
+  SortedPairs { complete, left_out } = sort_out_pairs(first, second)
   PermutationTest { observed, p_value: p, distribution, path, .. } = within_groups_test(
     stream,
     complete,
@@ -93,46 +85,37 @@ pub fn complete_pairs_test<T: Copy, E>(
   }
 }
 
-// Returns the complete pairs, and the positions of the others. A pair is named by its position in
-// the caller's lists, since renumbering would let one missing entry shift every later pair's draws.
-fn sort_out_pairs<T: Copy>(first: [T?], second: [T?]) -> (List<Group<T>>, List<Size>) {
+data SortedPairs<T> {
+  complete: List<Group<T>>,
+  left_out: List<Size>,  // The positions of the others.
+}
+
+fn sort_out_pairs<T: Copy>(first: [T?], second: [T?]) -> SortedPairs<T> {
   require first.size == second.size
 
-  claim every pair in result.0 { pair.rows.size == 2 }
-  claim has_distinct_names(result.0)
-  claim result.0.size == complete_positions(first, second, first.size).size
-  claim every k, i in complete_positions(first, second, first.size) {
-    pair = result.0[k]
-    pair.name == decimal(i)
-      and identical(some(pair.rows[0]), first[i])
-      and identical(some(pair.rows[1]), second[i])
-  }
+  spec positions = complete_positions(first, second, first.size)
 
-  claim result.0.size + result.1.size == first.size
-  claim every i: Size {
-    result.1.has(i) == (i < first.size and (first[i] is none or second[i] is none))
-  }
-
-  claim every k in 1..result.1.size { result.1[k - 1] < result.1[k] }
+  claim every pair in result.complete { pair.rows.size == 2 }
+  claim result.complete.size == positions.size and has_distinct_names(result.complete)
+  claim every k, i in positions { is_pair(result.complete[k], i, first[i], second[i]) }
+  claim result.complete.size + result.left_out.size == first.size
+  claim are_the_incomplete(result.left_out, first, second)
 
   var complete = List<Group<T>>(), left_out = List<Size>()
   for i in 0..first.size {
     invariant complete.size == complete_positions(first, second, i).size
     invariant every k, at in complete_positions(first, second, i) {
-      complete[k].name == decimal(at)
-        and complete[k].rows.size == 2
-        and identical(some(complete[k].rows[0]), first[at])
-        and identical(some(complete[k].rows[1]), second[at])
+      is_pair(complete[k], at, first[at], second[at])
     }
 
     if first[i] is some(one) and second[i] is some(other) {
-      complete.push(Group { name: "{i}", rows: [one, other] })
+      complete.push(pair_at(i, one, other))
     } else {
       left_out.push(i)
     }
   }
 
-  (complete, left_out)
+  SortedPairs { complete, left_out }
 }
 
 spec fn CompletePairsTest.without_report(self) -> PermutationTest {
@@ -158,4 +141,13 @@ spec fn complete_positions<T: Copy>(first: [T?], second: [T?], end: Int) -> [Int
   earlier = complete_positions(first, second, end - 1)
   is_complete = first.get(end - 1) is some(some(_)) and second.get(end - 1) is some(some(_))
   if is_complete { earlier + [end - 1] } else { earlier }
+}
+
+// These are exactly the positions at which either list lacks a measurement, in rising order.
+spec fn are_the_incomplete<T: Copy>(positions: [Size], first: [T?], second: [T?]) -> Bool {
+  first.size == second.size
+    and (every i: Size {
+      positions.has(i) == (i < first.size and (first[i] is none or second[i] is none))
+    })
+    and every k in 1..positions.size { positions[k - 1] < positions[k] }
 }

@@ -47,14 +47,20 @@ fn pairs_of<T: Copy>(first: [T], second: [T]) -> List<Group<T>> {
   require first.size == second.size
 
   claim result.size == first.size and has_distinct_names(result)
-  claim every i, pair in result {
-    pair.name == decimal(i) and identical(pair.rows[..], [first[i], second[i]][..])
-  }
-
+  claim every i, pair in result { is_pair(pair, i, some(first[i]), some(second[i])) }
   claim identical(column(result, 0)[..], first)
   claim identical(column(result, 1)[..], second)
 
-  List.filled_by(first.size, i => Group { name: "{i}", rows: [first[i], second[i]] })
+  List.filled_by(first.size, i => pair_at(i, first[i], second[i]))
+}
+
+// A pair is a group that's named by its position in the caller's lists. Renumbering would let one
+// missing entry shift every later pair's draws.
+fn pair_at<T: Copy>(position: Size, take one: T, take other: T) -> Group<T> {
+  claim result.rows.size == 2
+  claim is_pair(result, position, some(one), some(other))
+
+  Group { name: "{position}", rows: [one, other] }
 }
 
 fn column<T: Copy>(pairs: [Group<T>], at: Size) -> List<T> {
@@ -64,4 +70,12 @@ fn column<T: Copy>(pairs: [Group<T>], at: Size) -> List<T> {
   claim every i, pair in pairs { identical(result[i], pair.rows[at]) }
 
   pairs.map(pair => pair.rows[at])
+}
+
+// The group is README.md's pair for this position and these two measurements, which are both there.
+spec fn is_pair<T: Copy>(group: Group<T>, position: Int, one: T?, other: T?) -> Bool {
+  group.name == decimal(position)
+    and group.rows.size == 2
+    and identical(some(group.rows[0]), one)
+    and identical(some(group.rows[1]), other)
 }

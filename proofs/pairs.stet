@@ -1,6 +1,23 @@
-// Which lists sort out into the same pairs. The laws in proved.stet rest on these.
+// What a shuffle does to a pair, and which lists sort out into the same pairs. The laws in
+// proved.stet rest on these.
 
 part of resample
+
+internal proof fn shuffles_keep_or_swap_each_pair(stream: Stream, first: [Int], second: [Int]) {
+  require first.size == second.size
+
+  spec pairs = pairs_of(first, second)
+
+  claim every n: Size {
+    if GroupedResampler.new(:shuffle, stream.path, pairs).draw(n) returns drawn {
+      (one, other) = (column(drawn, 0), column(drawn, 1))
+      every i in 0..first.size {
+        (one[i] == first[i] and other[i] == second[i])
+          or (one[i] == second[i] and other[i] == first[i])
+      }
+    }
+  }
+}
 
 internal proof fn full_lists_give_every_pair(
   first: [F64],
@@ -13,7 +30,7 @@ internal proof fn full_lists_give_every_pair(
     identical(first_entries[i], some(first[i])) and identical(second_entries[i], some(second[i]))
   }
 
-  claim identical(sort_out_pairs(first_entries, second_entries).0, pairs_of(first, second))
+  claim identical(sort_out_pairs(first_entries, second_entries).complete, pairs_of(first, second))
 
   all_are_complete(first_entries, second_entries, first.size)
 }
@@ -56,8 +73,8 @@ internal proof fn lone_measurements_give_no_pair(
 
   if have_the_same_complete_pairs(first, second, new_first, new_second) {
     rising_lists_with_the_same_items_are_equal(
-      sort_out_pairs(first, second).1,
-      sort_out_pairs(new_first, new_second).1,
+      sort_out_pairs(first, second).left_out,
+      sort_out_pairs(new_first, new_second).left_out,
     )
   }
 }
