@@ -1,6 +1,13 @@
-// This file is only here for its proofs. A generic function is proved for the types that it's
-// given, so these give it floats and text, with any statistic and any options.
+// The laws that compare one call with another, under the headings of README.md's "What's proved".
+// A promise about a single call is a claim on that call, so each heading also says where those are.
+//
+// A generic function is only proved for the types that it's given. So these laws also prove every
+// call's own claims for rows of F64, with any statistic that can't fail and any options.
 import ./resample { Alternative, Count, Group, Level, SeedPath, Stream, TieTolerance }
+
+// # Repeating a result
+//
+// The laws about a path's text are in proofs/seed_path.stet.
 
 pub proof fn the_path_reproduces_the_rows_picked(stream: Stream, size: Size, replicate: Size) {
   spec drawn = resample.bootstrap_indices(stream, size, replicate)
@@ -20,6 +27,22 @@ pub proof fn the_path_reproduces_a_shuffle(stream: Stream, dataset: [F64], repli
   claim identical(resample.shuffle(Stream.at(drawn.path), dataset, drawn.replicate), drawn)
 }
 
+pub proof fn the_path_reproduces_grouped_resamples(
+  stream: Stream,
+  groups: [Group<F64>],
+  replicate: Size,
+) {
+  claim if resample.grouped_bootstrap(stream, groups, replicate) returns drawn {
+    resample.grouped_bootstrap(Stream.at(drawn.path), groups, drawn.replicate) returns again
+      and identical(again, drawn)
+  }
+
+  claim if resample.grouped_shuffle(stream, groups, replicate) returns drawn {
+    resample.grouped_shuffle(Stream.at(drawn.path), groups, drawn.replicate) returns again
+      and identical(again, drawn)
+  }
+}
+
 // If a student gets a result, a grader who repeats the call from its printed path isn't refused,
 // and gets the very same one. These are ordinary functions because a lemma would have to show that
 // rejection ends.
@@ -35,6 +58,49 @@ pub fn the_path_reproduces_an_interval(
   given = resample.bootstrap_interval(student, dataset, statistic, level, count)
   grader = from_printed(given.path)
   again = resample.bootstrap_interval(grader, dataset, statistic, level, count) catch _ {
+    return proof_only(false)
+  }
+
+  proof resample.agreeing_replicates_give_one_interval(given, again, count)
+  proof_only(identical(again, given) and again == given)
+}
+
+pub fn the_path_reproduces_a_two_sample_interval(
+  student: Stream,
+  first: [F64],
+  second: [F64],
+  statistic: readonly fn([F64], [F64]) -> F64,
+  level: Level,
+  count: Count,
+) -> ProofOnly<Bool> {
+  claim if succeeds { result }
+
+  given = resample.two_sample_interval(student, first, second, statistic, level, count)
+  grader = from_printed(given.path)
+  prove grader.child("first") == student.child("first")
+  prove grader.child("second") == student.child("second")
+  prove identical(grader.path, student.path)
+  prove resample.two_sample_interval(grader, first, second, statistic, level, count) succeeds
+  again = resample.two_sample_interval(grader, first, second, statistic, level, count) catch _ {
+    return proof_only(false)
+  }
+
+  proof resample.agreeing_replicates_give_one_interval(given, again, count)
+  proof_only(identical(again, given) and again == given)
+}
+
+pub fn the_path_reproduces_a_grouped_interval(
+  student: Stream,
+  groups: [Group<F64>],
+  statistic: readonly fn([Group<F64>]) -> F64,
+  level: Level,
+  count: Count,
+) -> ProofOnly<Bool> {
+  claim if succeeds { result }
+
+  given = resample.grouped_interval(student, groups, statistic, level, count)
+  grader = from_printed(given.path)
+  again = resample.grouped_interval(grader, groups, statistic, level, count) catch _ {
     return proof_only(false)
   }
 
@@ -85,6 +151,72 @@ pub fn the_path_reproduces_a_two_sample_test(
   proof_only(identical(again, given))
 }
 
+pub fn the_path_reproduces_a_test_within_groups(
+  student: Stream,
+  groups: [Group<F64>],
+  statistic: readonly fn([Group<F64>]) -> F64,
+  alternative: Alternative,
+  count: Count,
+  tolerance: TieTolerance,
+) -> ProofOnly<Bool> {
+  claim if succeeds { result }
+
+  given = resample.within_groups_test(student, groups, statistic, alternative, count, tolerance)
+  grader = from_printed(given.path)
+  again = resample.within_groups_test(
+    grader, groups, statistic, alternative, count, tolerance,
+  ) catch _ {
+    return proof_only(false)
+  }
+
+  proof_only(identical(again, given))
+}
+
+pub fn the_path_reproduces_a_paired_test(
+  student: Stream,
+  first: [F64],
+  second: [F64],
+  statistic: readonly fn([F64], [F64]) -> F64,
+  alternative: Alternative,
+  count: Count,
+  tolerance: TieTolerance,
+) -> ProofOnly<Bool> {
+  claim if succeeds { result }
+
+  given = resample.paired_test(student, first, second, statistic, alternative, count, tolerance)
+  grader = from_printed(given.path)
+  again = resample.paired_test(
+    grader, first, second, statistic, alternative, count, tolerance,
+  ) catch _ {
+    return proof_only(false)
+  }
+
+  proof_only(identical(again, given))
+}
+
+pub fn the_path_reproduces_a_test_of_complete_pairs(
+  student: Stream,
+  first: [F64?],
+  second: [F64?],
+  statistic: readonly fn([F64], [F64]) -> F64,
+  alternative: Alternative,
+  count: Count,
+  tolerance: TieTolerance,
+) -> ProofOnly<Bool> {
+  claim if succeeds { result }
+
+  given =
+    resample.complete_pairs_test(student, first, second, statistic, alternative, count, tolerance)
+  grader = from_printed(given.path)
+  again = resample.complete_pairs_test(
+    grader, first, second, statistic, alternative, count, tolerance,
+  ) catch _ {
+    return proof_only(false)
+  }
+
+  proof_only(identical(again, given))
+}
+
 fn from_printed(path: SeedPath) -> Stream {
   claim result.path == path
 
@@ -92,6 +224,10 @@ fn from_printed(path: SeedPath) -> Stream {
   prove read_back == some(path)  // So the panic can't hide a case from the claims above.
   Stream.at(read_back else panic("a printed path reads back"))
 }
+
+// # No draw shifts another
+//
+// The laws about a stream's children are in stream.stet.
 
 // A longer run begins with the statistics of a shorter one.
 pub proof fn more_replicates_shift_none(
@@ -154,51 +290,6 @@ pub proof fn more_shuffles_of_two_groups_shift_none(
   }
 }
 
-pub fn resample_text(stream: Stream, dataset: [Text], replicate: Size) {
-  _ = resample.bootstrap(stream, dataset, replicate)
-  _ = resample.shuffle(stream, dataset, replicate)
-}
-
-pub fn interval_of_floats(
-  stream: Stream,
-  dataset: [F64],
-  statistic: readonly fn([F64]) -> F64,
-  level: Level,
-  replicates: Count,
-) -> resample.Interval {
-  resample.bootstrap_interval(stream, dataset, statistic, level, replicates)
-}
-
-pub fn test_of_floats(
-  stream: Stream,
-  first: [F64],
-  second: [F64],
-  statistic: readonly fn([F64], [F64]) -> F64,
-  alternative: Alternative,
-  permutations: Count,
-  tie_tolerance: TieTolerance,
-) -> resample.PermutationTest {
-  resample.two_sample_test(
-    stream, first, second, statistic, alternative, permutations, tie_tolerance,
-  )
-}
-
-pub proof fn the_path_reproduces_grouped_resamples(
-  stream: Stream,
-  groups: [Group<F64>],
-  replicate: Size,
-) {
-  claim if resample.grouped_bootstrap(stream, groups, replicate) returns drawn {
-    resample.grouped_bootstrap(Stream.at(drawn.path), groups, drawn.replicate) returns again
-      and identical(again, drawn)
-  }
-
-  claim if resample.grouped_shuffle(stream, groups, replicate) returns drawn {
-    resample.grouped_shuffle(Stream.at(drawn.path), groups, drawn.replicate) returns again
-      and identical(again, drawn)
-  }
-}
-
 // A group draws the same rows wherever it stands, and whatever the other groups are.
 pub proof fn other_groups_shift_none(
   stream: Stream,
@@ -221,92 +312,23 @@ pub proof fn other_groups_shift_none(
   }
 }
 
-pub fn the_path_reproduces_a_grouped_interval(
-  student: Stream,
-  groups: [Group<F64>],
-  statistic: readonly fn([Group<F64>]) -> F64,
-  level: Level,
-  count: Count,
-) -> ProofOnly<Bool> {
-  claim if succeeds { result }
+// # Resamples
+//
+// These promises are the claims on `bootstrap_indices`, `bootstrap` and `shuffle` in
+// designs/one_sample.stet, and `no_index_is_favored` in generator.stet.
 
-  given = resample.grouped_interval(student, groups, statistic, level, count)
-  grader = from_printed(given.path)
-  again = resample.grouped_interval(grader, groups, statistic, level, count) catch _ {
-    return proof_only(false)
-  }
-
-  proof resample.agreeing_replicates_give_one_interval(given, again, count)
-  proof_only(identical(again, given) and again == given)
+// This has those claims proved for Text too.
+pub fn resample_text(stream: Stream, dataset: [Text], replicate: Size) {
+  _ = resample.bootstrap(stream, dataset, replicate)
+  _ = resample.shuffle(stream, dataset, replicate)
 }
 
-pub fn the_path_reproduces_a_two_sample_interval(
-  student: Stream,
-  first: [F64],
-  second: [F64],
-  statistic: readonly fn([F64], [F64]) -> F64,
-  level: Level,
-  count: Count,
-) -> ProofOnly<Bool> {
-  claim if succeeds { result }
+// # Groups and pairs
+//
+// Most of these promises are claims on the calls in designs/groups.stet, designs/two_samples.stet
+// and designs/pairs.stet.
 
-  given = resample.two_sample_interval(student, first, second, statistic, level, count)
-  grader = from_printed(given.path)
-  prove grader.child("first") == student.child("first")
-  prove grader.child("second") == student.child("second")
-  prove identical(grader.path, student.path)
-  prove resample.two_sample_interval(grader, first, second, statistic, level, count) succeeds
-  again = resample.two_sample_interval(grader, first, second, statistic, level, count) catch _ {
-    return proof_only(false)
-  }
-
-  proof resample.agreeing_replicates_give_one_interval(given, again, count)
-  proof_only(identical(again, given) and again == given)
-}
-
-pub fn the_path_reproduces_a_test_within_groups(
-  student: Stream,
-  groups: [Group<F64>],
-  statistic: readonly fn([Group<F64>]) -> F64,
-  alternative: Alternative,
-  count: Count,
-  tolerance: TieTolerance,
-) -> ProofOnly<Bool> {
-  claim if succeeds { result }
-
-  given = resample.within_groups_test(student, groups, statistic, alternative, count, tolerance)
-  grader = from_printed(given.path)
-  again = resample.within_groups_test(
-    grader, groups, statistic, alternative, count, tolerance,
-  ) catch _ {
-    return proof_only(false)
-  }
-
-  proof_only(identical(again, given))
-}
-
-pub fn the_path_reproduces_a_paired_test(
-  student: Stream,
-  first: [F64],
-  second: [F64],
-  statistic: readonly fn([F64], [F64]) -> F64,
-  alternative: Alternative,
-  count: Count,
-  tolerance: TieTolerance,
-) -> ProofOnly<Bool> {
-  claim if succeeds { result }
-
-  given = resample.paired_test(student, first, second, statistic, alternative, count, tolerance)
-  grader = from_printed(given.path)
-  again = resample.paired_test(
-    grader, first, second, statistic, alternative, count, tolerance,
-  ) catch _ {
-    return proof_only(false)
-  }
-
-  proof_only(identical(again, given))
-}
-
+// This has the grouped resamples' claims proved for Text too.
 pub fn resample_grouped_text(stream: Stream, groups: [Group<Text>], replicate: Size) {
   _ = resample.grouped_bootstrap(stream, groups, replicate)
   _ = resample.grouped_shuffle(stream, groups, replicate)
@@ -338,28 +360,9 @@ fn has_same_pairs(one: [Int], other: [Int], first: [Int], second: [Int]) -> Bool
   }
 }
 
-pub fn the_path_reproduces_a_test_of_complete_pairs(
-  student: Stream,
-  first: [F64?],
-  second: [F64?],
-  statistic: readonly fn([F64], [F64]) -> F64,
-  alternative: Alternative,
-  count: Count,
-  tolerance: TieTolerance,
-) -> ProofOnly<Bool> {
-  claim if succeeds { result }
-
-  given =
-    resample.complete_pairs_test(student, first, second, statistic, alternative, count, tolerance)
-  grader = from_printed(given.path)
-  again = resample.complete_pairs_test(
-    grader, first, second, statistic, alternative, count, tolerance,
-  ) catch _ {
-    return proof_only(false)
-  }
-
-  proof_only(identical(again, given))
-}
+// # Missing measurements
+//
+// Which pairs are used and which are reported is claimed in designs/missing.stet.
 
 // With nothing missing, either both tests are refused, or both give the very same answer.
 pub fn nothing_missing_is_the_paired_test(
@@ -434,3 +437,9 @@ pub fn lone_measurements_change_nothing(
 
   proof_only(identical(again, given))
 }
+
+// # Intervals and p-values
+//
+// Each analysis in designs/ claims what its statistics are, when it's refused, and that its result
+// `is_sound`, which intervals.stet and permutations.stet define. The laws about a tolerance for
+// ties are in proofs/p_value.stet.
