@@ -1,17 +1,8 @@
 // Runs each analysis on a million rows, and on a million resamples, in a built program.
 import resample { Group, Stream }
-
-fn mean(values: [F64]) -> F64 { values.sum() / F64(values.size) }
-
-fn mean_difference(first: [F64], second: [F64]) -> F64 { mean(first) - mean(second) }
+import ./helpers { confirm, mean, mean_difference }
 
 fn leading_mean(groups: [Group<F64>]) -> F64 { mean(groups.map(group => group.rows[0])) }
-
-data Mismatch { what: Text }
-
-fn confirm(holds: Bool, what: Str) {
-  if not holds { fail Mismatch { what } }
-}
 
 fn main() {
   stream = Stream.new(2027)

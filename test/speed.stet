@@ -3,21 +3,12 @@
 import resample { Group, Stream }
 import sha256
 import unix { Process }
+import ./helpers { confirm, mean, mean_difference }
 
 const pairs = 2000
 const permutations = 199
 
-fn mean(values: [F64]) -> F64 { values.sum() / F64(values.size) }
-
-fn mean_difference(first: [F64], second: [F64]) -> F64 { mean(first) - mean(second) }
-
 fn leading_row(groups: [Group<F64>]) -> F64 { groups[0].rows[0] }
-
-data Mismatch { what: Text }
-
-fn confirm(holds: Bool, what: Str) {
-  if not holds { fail Mismatch { what } }
-}
 
 fn cpu_time() -> F64 { F64(Process.read_clock(:thread)) }
 

@@ -1,8 +1,5 @@
 import resample { Group, Level, Problem, Stream }
-import ./helpers { Singular, group, is_close, mean, mean_difference, singular_if }
-
-const treated = [24.0, 31.0, 28.0, 35.0, 27.0]
-const control = [22.0, 25.0, 19.0, 28.0, 21.0, 26.0]
+import ./helpers { Singular, control, group, is_close, mean, mean_difference, singular_if, treated }
 
 const strata = [
   group("a", [12.0, 15.0, 11.0, 18.0]),

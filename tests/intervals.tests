@@ -1,5 +1,5 @@
 import resample { Level, Problem, Stream }
-import ./helpers { mean }
+import ./helpers { Singular, mean }
 
 const waits = [12.0, 15.5, 9.0, 21.0, 14.0, 11.5, 30.0, 13.0]
 
@@ -71,8 +71,6 @@ test "a NaN that can't be left out is reported with the replicate that caused it
     replicates: 99,
   ) fails :nan_for_replicate(2)
 }
-
-data Singular {}
 
 test "a statistic's own failure reaches the caller" {
   expect resample.bootstrap_interval(Stream.new(1), waits, rows => {

@@ -1,9 +1,5 @@
 import resample { Alternative, Problem, Stream }
-import ./helpers { Singular, is_close, mean_difference, singular_if }
-
-// The extra hours that ten people slept on each of two drugs.
-const one_drug = [1.9, 0.8, 1.1, 0.1, -0.1, 4.4, 5.5, 1.6, 4.6, 3.4]
-const other_drug = [0.7, -1.6, -0.2, -1.2, -0.1, 3.4, 3.7, 0.8, 0.0, 2.0]
+import ./helpers { Singular, is_close, mean_difference, one_drug, other_drug, singular_if }
 
 // The values in these two tests come from the owner, and must never change.
 test "a paired test is the same in every release, and finds what a two-sample test misses" {

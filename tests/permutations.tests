@@ -1,8 +1,5 @@
 import resample { Alternative, SeedPath, Stream, TieTolerance }
-import ./helpers { Singular, is_close, mean, mean_difference, singular_if }
-
-const treated = [24.0, 31.0, 28.0, 35.0, 27.0]
-const control = [22.0, 25.0, 19.0, 28.0, 21.0, 26.0]
+import ./helpers { Singular, control, is_close, mean, mean_difference, singular_if, treated }
 
 fn trend(values: [F64]) -> F64 { mean(List.filled_by(values.size, i => F64(i) * values[i])) }
 
