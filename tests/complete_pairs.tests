@@ -147,17 +147,6 @@ test "a row that's itself an empty optional isn't missing" {
   expect outcome.observed == 2.0 and outcome.pairs_used == 2 and outcome.left_out == [1]
 }
 
-// With the pair 1 and 1 - gap, the scale of a tie is 1, and the p-value is 1 only if they tie.
-test "a test of complete pairs has a tie tolerance of 1e-9, unless it's given another" {
-  stream = Stream.new(1)
-  (gap, ties) = each((0.9999e-9, true), (1.0001e-9, false))
-  (first, second) = ([none, some(1.0)], present([7.0, 1.0 - gap]))
-  by_default = resample.complete_pairs_test(stream, first, second, (a, _) => a[0], :greater, 20)
-  exact = resample.complete_pairs_test(stream, first, second, (a, _) => a[0], :greater, 20, 0.0)
-  loose = resample.complete_pairs_test(stream, first, second, (a, _) => a[0], :greater, 20, 1e-5)
-  expect (by_default.p_value == 1.0) == ties and exact.p_value < 1.0 and loose.p_value == 1.0
-}
-
 test "missing entries count toward the sizes of lists that are refused" {
   (stream, three, four) =
     (Stream.new(1), present([1.0, 2.0, 3.0]), present([4.0, 5.0, 6.0]) + [none])

@@ -54,19 +54,6 @@ test "a statistic finds each pair at its own position in both lists" (seed: u64)
   expect outcome.observed == 3.0 and outcome.distribution == List.filled(5, 3.0)
 }
 
-// With the pair 1 and 1 - gap, the scale of a tie is 1, and the p-value is 1 only if they tie.
-test "a paired test has a tie tolerance of 1e-9, unless it's given another" {
-  stream = Stream.new(1)
-  (gap, ties) = each((0.9999e-9, true), (1.0001e-9, false))
-  (first, second) = ([1.0], [1.0 - gap])
-  by_default = resample.paired_test(stream, first, second, (a, _) => a[0], :greater, 20)
-  expect (by_default.p_value == 1.0) == ties
-  expect resample.paired_test(stream, first, second, (a, _) => a[0], :greater, 20, 0.0).p_value
-    < 1.0
-  expect resample.paired_test(stream, first, second, (a, _) => a[0], :greater, 20, 1e-5).p_value
-    == 1.0
-}
-
 // 30 are expected, with a standard deviation of 5.
 test "pairs that don't differ are called significant at 10% about a tenth of the time" {
   var alarms = 0

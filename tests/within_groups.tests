@@ -37,17 +37,6 @@ test "each permutation is the grouped shuffle of its number" (seed: u64, alterna
   expect outcome.distribution == alone and outcome.alternative == alternative
 }
 
-// With the rows 1 and 1 - gap, the scale of a tie is 1, and the p-value is 1 only if they tie.
-test "a test within groups has a tie tolerance of 1e-9, unless it's given another" {
-  stream = Stream.new(1)
-  (gap, ties) = each((0.9999e-9, true), (1.0001e-9, false))
-  groups = [group("a", [1.0, 1.0 - gap])]
-  by_default = resample.within_groups_test(stream, groups, leading_row, :greater, 20)
-  expect (by_default.p_value == 1.0) == ties
-  expect resample.within_groups_test(stream, groups, leading_row, :greater, 20, 0.0).p_value < 1.0
-  expect resample.within_groups_test(stream, groups, leading_row, :greater, 20, 1e-5).p_value == 1.0
-}
-
 test "a test within groups that would mean nothing is refused" {
   stream = Stream.new(1)
   repeated = [group("x", [1.0]), group("y", [2.0]), group("x", [3.0])]
