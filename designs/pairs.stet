@@ -46,6 +46,8 @@ pub fn paired_test<T: Copy, E>(
 fn pairs_of<T: Copy>(first: [T], second: [T]) -> List<Group<T>> {
   require first.size == second.size
 
+  // A program that adds this package needs this spelled out, to show that `column` is in range.
+  claim every pair in result { pair.rows.size == 2 }
   claim result.size == first.size and has_distinct_names(result)
   claim every i, pair in result { is_pair(pair, i, some(first[i]), some(second[i])) }
   claim identical(column(result, 0)[..], first)
