@@ -18,9 +18,7 @@ None.
 ## Other rules
 - A seed is a whole number from 0 to 2^64 − 1.
 - Any text is a child's name, even an empty one. Children's and groups' names are compared byte for byte, so "Ann" and "ann" are different.
-- A bootstrap or a shuffle of an empty dataset is empty, and isn't a failure.
 - An interval's end can be infinite. An infinite statistic only ties with an equal one, whatever the tolerance.
 - The first shuffle whose statistic is NaN stops a test, and the failure gives its number. An interval stops as soon as it has more NaNs than it can leave out.
-- Having no groups, no pairs or no complete pair is refused as an empty dataset. The failure for an empty group or a repeated name gives the name, and the one for unequal paired lists gives both sizes.
 - If a call has several problems, any of them may be reported.
 - An interval that was saved as JSON without `left_out` reads back with none left out.

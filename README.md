@@ -1,36 +1,48 @@
 # resample
 
-Bootstrap and permutation resampling from seeded, splittable random streams. Every result comes with a seed path, such as `2027/ann/height`, from which a grader or a reviewer gets exactly the same answer.
+This package gives bootstrap confidence intervals and permutation p-values that anyone can repeat. It's for statistics courses, where a grader has to get what the student got, and for published research. Every result comes with a seed path, such as `2027/ann/height`. The same call on that path gives exactly the same answer.
 
-Add it to your project with `stet add PATH/TO/THIS/FOLDER stats/resample`. It needs no grants.
+If you doubt a result, see [If a p-value looks wrong](#if-a-p-value-looks-wrong) or [If an interval looks wrong](#if-an-interval-looks-wrong). The last sections say [what's proved](#whats-proved) and [what's only tested](#whats-only-tested).
+
+## Get an interval and a p-value, and repeat them
+
+In your Stet project, add the package with `stet add PATH/TO/THIS/FOLDER stats/resample`. It needs no grants. Save this program as src/main.stet, and run it with `stet run src/main.stet`. The comments show what it prints.
 
 ```stet
 import stats/resample { SeedPath, Stream }
 
 fn mean(values: [F64]) -> F64 { values.sum() / F64(values.size) }
 
+fn mean_difference(first: [F64], second: [F64]) -> F64 { mean(first) - mean(second) }
+
 fn main() {
+  // The heights of seedlings, with fertilizer and without.
   treated = [24.0, 31.0, 28.0, 35.0, 27.0]
   control = [22.0, 25.0, 19.0, 28.0, 21.0, 26.0]
+
+  // The course's seed is 2027. Ann has a stream of her own, with a child for each analysis.
   ann = Stream.new(2027).child("ann")
 
-  interval = resample.bootstrap_interval(ann.child("height"), treated, mean)
-  Console.print("{interval.low} to {interval.high} ({interval.path})")  // 26 to 32.6 (2027/ann/height)
+  height = resample.bootstrap_interval(ann.child("height"), treated, mean)
+  Console.print("{height.low} to {height.high} ({height.path})")  // 26 to 32.6 (2027/ann/height)
 
-  effect = resample.two_sample_test(ann.child("effect"), treated, control, (a, b) => mean(a) - mean(b))
+  effect = resample.two_sample_test(ann.child("effect"), treated, control, mean_difference)
   Console.print("p = {effect.p_value} ({effect.path})")  // p = 0.0522 (2027/ann/effect)
 
-  // The grader repeats the call, with the same data and options, from the path.
+  // Her grader repeats each call from its printed path, with the same data and options.
   if SeedPath.read("2027/ann/height") is some(path) {
     again = resample.bootstrap_interval(Stream.at(path), treated, mean)
-    Console.print("{again == interval}")  // true
+    Console.print("{again == height}")  // true
+  }
+
+  if SeedPath.read("2027/ann/effect") is some(path) {
+    again = resample.two_sample_test(Stream.at(path), treated, control, mean_difference)
+    Console.print("{again == effect}")  // true
   }
 }
 ```
 
-demo/main.stet is a program like this one.
-
-**Graders: copy a path exactly.** A trailing full stop or slash, or a lost letter, makes another valid path, which names another stream. So you get another answer, and no error. The test above gives p = 0.0522 on `2027/ann/effect`, but 0.0446 on `2027/ann/effect.` with its sentence's full stop. If an answer doesn't match, check the path first.
+Each call takes a stream, the data and a statistic, which is your own function from rows to a number. By default you get a 95% interval or a two-sided p-value, from 9,999 resamples. demo/main.stet is a program like this one.
 
 ## Which call suits my study?
 
@@ -40,7 +52,7 @@ demo/main.stet is a program like this one.
 | Two unrelated groups, such as treated and control | `two_sample_interval` | `two_sample_test` |
 | Pairs, such as one person measured twice | `bootstrap_interval`, with each pair as one row | `paired_test` |
 | Pairs with some measurements missing | `bootstrap_interval`, with each complete pair as one row | `complete_pairs_test` |
-| Groups that were sampled separately, such as sites | `grouped_interval` | `permutation_test` of all the rows, for whether the groups differ. [Pass `:greater`](#whether-several-groups-differ) with F, a sum of squares or chi-square |
+| Groups that were sampled separately, such as sites | `grouped_interval` | `permutation_test` of all the rows, for whether the groups differ. [Pass `:greater`](#a-statistic-thats-only-evidence-when-its-large) with F, a sum of squares or chi-square |
 | An experiment that was randomized within blocks | `grouped_interval`, with a group for each treatment in each block | `within_groups_test`, with a group for each block |
 
 ```stet
@@ -71,13 +83,52 @@ fn main() {
 }
 ```
 
-- **Keep pairs together.** `two_sample_test` gives p = 0.0838 for the sleep data, since the differences between people hide the effect. An interval for paired data comes from `bootstrap_interval` with each pair as one row, and not from `two_sample_interval` or a group for each pair.
-- **Very small groups make a grouped interval too narrow,** and a two-sample interval too. A group is only resampled from its own rows, so the variance of its mean comes out (size − 1) / size of the usual estimate, and a group of one row adds none. Having many such groups doesn't help.
-- **In a test within groups, a row's position stands for its treatment.** For instance, list each block's treated rows first, and have the statistic total those. One that ignores the order, such as a difference between the groups' means, is the same for every shuffle.
+### Missing measurements
 
-### Whether several groups differ
+Write `none` for a missing measurement, so that both lists keep a place for everyone. `complete_pairs_test` leaves out each pair that lacks either measurement, tests the rest and says which it left out.
 
-**A statistic that's only evidence when it's large needs `:greater`.** That's so of F, a sum of squares and chi-square. The default is two-sided, which counts an unusually small statistic as evidence too. So it can report that groups with equal means differ, and it gives groups that do differ twice the right p-value.
+```stet
+import stats/resample { Stream }
+
+fn mean(values: [F64]) -> F64 { values.sum() / F64(values.size) }
+
+fn main() {
+  // The blood pressure of eight patients, two of whom missed a visit.
+  before: List<F64?> = [142.0, 138.0, none, 150.0, 129.0, 161.0, 135.0, 147.0]
+  after: List<F64?> = [136.0, 139.0, 144.0, 141.0, 130.0, 149.0, none, 140.0]
+  stream = Stream.new(2027).child("clinic")
+  drop = resample.complete_pairs_test(stream, before, after, (a, b) => mean(a) - mean(b))
+  Console.print("p = {drop.p_value} ({drop.path})")  // p = 0.1338 (2027/clinic)
+  Console.print("{drop.pairs_used} pairs used, {drop.left_out} left out")  // 6 pairs used, [2, 6] left out
+}
+```
+
+- **Leaving pairs out can bias a study** when the reason that they're missing is related to the outcome, as when the patients who got worse stop coming. The test can't detect that, so report how many were left out, and why.
+- The statistic gets two plain lists of the complete pairs, in your order. `left_out` has the other pairs' positions, counting from 0, in rising order.
+- A NaN is a value like any other, and isn't taken as missing.
+- **Keep the gaps to repeat a result.** Each pair keeps its position, so leaving one out or filling it in later never shifts the draws of another. Pruning the lists by hand renumbers the pairs after a gap, so `paired_test` then gives the same `observed`, but its p-value can differ by chance.
+
+## If a result doesn't repeat
+
+- **Graders: copy a path exactly.** A trailing full stop or slash, or a lost letter, makes another valid path, which names another stream. So you get another answer, and no error. The first example's test gives p = 0.0522 on `2027/ann/effect`, but 0.0446 on `2027/ann/effect.` with its sentence's full stop. If an answer doesn't match, check the path first.
+- **Keep pairs in the same order,** with their [gaps](#missing-measurements), since each pair's draws depend on its position.
+- **A statistic may log or read the clock.** If its answer depends on the clock or on random numbers, the seed path won't reproduce the result.
+
+## If a p-value looks wrong
+
+A p-value can mislead without any error or warning. Start from what you see.
+
+| What you see | What to check |
+|-|-|
+| It differs from someone else's | [The path, the order of the pairs and the statistic](#if-a-result-doesnt-repeat) |
+| Groups with equal means seem to differ, or it's twice what you expect | [Whether the statistic needs `:greater`](#a-statistic-thats-only-evidence-when-its-large) |
+| A clear effect is missed | [Whether the test suits the design](#a-test-that-doesnt-suit-the-design), and then [false ties](#ties-and-rounding) |
+| It's too small, or it changes with the units | [Rounding](#ties-and-rounding) |
+| Many pairs were left out | [Why they're missing](#missing-measurements) |
+
+### A statistic that's only evidence when it's large
+
+**F, a sum of squares, chi-square and any such statistic need `:greater`.** The default is two-sided, which counts an unusually small statistic as evidence too. So it can report that groups with equal means differ, and it gives groups that do differ twice the right p-value.
 
 ```stet
 import stats/resample { Stream }
@@ -106,30 +157,28 @@ fn main() {
 }
 ```
 
-### Missing measurements
+### A test that doesn't suit the design
 
-Write `none` for a missing measurement, so that both lists keep a place for everyone. `complete_pairs_test` leaves out each pair that lacks either measurement, tests the rest and says which it left out.
+- **Keep pairs together.** `two_sample_test` gives p = 0.0838 for the sleep data above, since the differences between people hide the effect. `paired_test` gives 0.0048.
+- **In a test within groups, a row's position stands for its treatment.** For instance, list each block's treated rows first, and have the statistic total those. One that ignores the order, such as a difference between the groups' means, is the same for every shuffle.
 
-```stet
-import stats/resample { Stream }
+### Ties and rounding
 
-fn mean(values: [F64]) -> F64 { values.sum() / F64(values.size) }
+So that ordinary rounding doesn't break a tie, statistics that are very close count as equal, by [this rule](#how-answers-are-worked-out). It measures closeness against a scale, which is roughly the statistic's usual size. Pass `tie_tolerance: 0.0` to compare exactly, or a larger tolerance if your statistic loses more than six digits to rounding. The rule can give a wrong p-value in three cases.
 
-fn main() {
-  // The blood pressure of eight patients, two of whom missed a visit.
-  before: List<F64?> = [142.0, 138.0, none, 150.0, 129.0, 161.0, 135.0, 147.0]
-  after: List<F64?> = [136.0, 139.0, 144.0, 141.0, 130.0, 149.0, none, 140.0]
-  stream = Stream.new(2027).child("clinic")
-  drop = resample.complete_pairs_test(stream, before, after, (a, b) => mean(a) - mean(b))
-  Console.print("p = {drop.p_value} ({drop.path})")  // p = 0.1338 (2027/clinic)
-  Console.print("{drop.pairs_used} pairs used, {drop.left_out} left out")  // 6 pairs used, [2, 6] left out
-}
-```
+- **False ties make it too large.** Statistics that differ by less than a billionth of the scale all tie. That happens to a total of timestamps, or to a likelihood that spans many powers of ten. Subtract the offset, take the logarithm, or pass 0.0.
+- **Rounding error can look highly significant.** A statistic that's zero on paper for every shuffle, such as a covariance with a constant column, is ranked by its rounding error. A larger tolerance doesn't help, so have the statistic round its own answer.
+- **Lost ties make it too small.** If your values are over about a million times the scale, rounding can split ties, even in a plain difference of means. To recognize it, look for values in `distribution` that equal `observed` on paper but not in their later digits. Work in whole units, such as cents or millionths of a degree, which add up exactly. Or pass a larger tolerance, though not one so large that it ties statistics that really differ. Two kinds of data with decimals are at risk:
+  - Values that share their first six digits or more, such as latitudes of 51.500004 and 51.500005. One such test gives p = 0.046, where whole millionths or a tolerance of 1e-6 give the right 0.0718.
+  - Values in the millions or above, such as 983,000,000.3, with so many repeats that most shuffles' statistic is zero on paper, which leaves a scale of 1. One such test gives p = 0.3179, where whole tenths or a tolerance of 1e-3 give the right 0.7895.
 
-- **Leaving pairs out can bias a study** when the reason that they're missing is related to the outcome, as when the patients who got worse stop coming. The test can't detect that, so report how many were left out, and why.
-- The statistic gets two plain lists of the complete pairs, in your order. `left_out` has the other pairs' positions, counting from 0, in rising order.
-- A NaN is a value like any other, and isn't taken as missing.
-- **Keep the gaps to repeat a result.** Each pair keeps its position, so leaving one out or filling it in later never shifts the draws of another. Pruning the lists by hand renumbers the pairs after a gap, so `paired_test` then gives the same `observed`, but its p-value can differ by chance.
+## If an interval looks wrong
+
+### It's too narrow or too wide
+
+- **Very small groups make a grouped interval too narrow,** and a two-sample interval too. A group is only resampled from its own rows, so the variance of its mean comes out (size − 1) / size of the usual estimate, and a group of one row adds none. Having many such groups doesn't help.
+- **If you bootstrap two groups yourself, give each a child of the stream,** as the grouped calls do. Otherwise their rows are picked in step, and the interval can be far too narrow.
+- **Keep pairs together.** An interval for paired data comes from `bootstrap_interval` with each pair as one row, and not from `two_sample_interval` or a group for each pair.
 
 ### Replicates whose statistic is NaN
 
@@ -140,45 +189,81 @@ A statistic can be undefined for a few resamples, as a correlation is for one th
 - **Report how many were left out,** which is `left_out.size`, since the interval only describes the resamples for which the statistic is defined.
 - Only a replicate's NaN is left out. An infinite statistic is ranked, a NaN for the dataset itself is refused, and a statistic's own failure fails the call. Tests refuse any NaN.
 
-## Calls
+## Reference
+
+### Streams
 
 | Call | What it returns |
 |-|-|
 | `Stream.new(seed)`, `Stream.at(path)` | A stream, from its first draw |
 | `stream.child(name)` | A stream that depends only on the parent's path and the name |
 | `stream.next()`, `stream.below(n)` | 64 random bits, or a number from 0 to n − 1 |
-| `bootstrap(stream, dataset, replicate)` | One resample with replacement. Replicates are numbered from 0 |
+| `SeedPath.read(text)` | The path that prints as exactly this text, or none |
+| `from_entropy()` | A stream that [the system seeds](#entropy-and-banning-it) |
+
+**Give each analysis a child of its own.** Resampling doesn't advance a stream, so two analyses of one stream use the same draws.
+
+### Single resamples
+
+Replicates are numbered from 0. Each call returns its `values`, with the `path` and the `replicate` that repeat them.
+
+| Call | What it returns |
+|-|-|
+| `bootstrap(stream, dataset, replicate)` | One resample with replacement |
 | `bootstrap_indices(stream, size, replicate)` | The rows that it picks |
 | `shuffle(stream, dataset, replicate)` | One permutation |
-| `bootstrap_interval(stream, dataset, statistic)` | A percentile interval. The options are `level: 0.95` and `replicates: 9999` |
-| `permutation_test(stream, dataset, statistic)` | A p-value for whether the rows' order matters. For a correlation, shuffle one column and let the statistic read the other |
-| `two_sample_test(stream, first, second, statistic)` | A p-value for whether two groups differ |
 | `grouped_bootstrap(stream, groups, replicate)` | One resample of each group, with replacement, from its own rows |
 | `grouped_shuffle(stream, groups, replicate)` | One permutation within each group |
-| `grouped_interval(stream, groups, statistic)` | A percentile interval for a statistic that reads all the groups |
-| `within_groups_test(stream, groups, statistic)` | A p-value for whether the rows' order within their groups matters |
+
+### Intervals
+
+| Call | What it returns |
+|-|-|
+| `bootstrap_interval(stream, dataset, statistic)` | A percentile interval for a statistic of one sample |
 | `two_sample_interval(stream, first, second, statistic)` | A percentile interval for a statistic that compares two groups |
+| `grouped_interval(stream, groups, statistic)` | A percentile interval for a statistic that reads all the groups |
+
+Each has the options `level: 0.95` and `replicates: 9999`. A level has up to six decimal places. Besides `low` and `high`, the result has the `observed` statistic, the replicates that were `left_out`, and the `distribution` of the other replicates' statistics, for a histogram.
+
+### Tests
+
+| Call | What it returns |
+|-|-|
+| `permutation_test(stream, dataset, statistic)` | A p-value for whether the rows' order matters. For a correlation, shuffle one column and let the statistic read the other |
+| `two_sample_test(stream, first, second, statistic)` | A p-value for whether two groups differ |
+| `within_groups_test(stream, groups, statistic)` | A p-value for whether the rows' order within their groups matters |
 | `paired_test(stream, first, second, statistic)` | A p-value for whether `first[i]` and `second[i]` differ |
 | `complete_pairs_test(stream, first, second, statistic)` | The same for lists with missing entries, with `pairs_used` and the positions `left_out` |
-| `from_entropy()` | A stream that the system seeds (see below) |
 
-- **Give each analysis a child of its own.** Resampling doesn't advance a stream, so two analyses of one stream use the same draws. If you bootstrap two groups yourself, give each group a child too, as the grouped calls do, or their rows are picked in step and the interval can be far too narrow.
-- `groups` is a list of `Group { name, rows }`, of any sizes. Any text is a name. Results and statistics get the groups in your order, with their names. A group's draws don't depend on the other groups, but a pair is named by its position, so keep pairs in the same order to repeat a test.
+Each has the options `alternative: :two_sided` (or `:greater` or `:less`), `permutations: 9999` and `tie_tolerance: 1e-9`. Besides `p_value`, the result has the `observed` statistic, and the `distribution` of every shuffle's.
+
+### What you pass
+
 - Rows can be of any type that can be copied. A statistic returns an F64, and can read its resample but not change it. If it fails, so does the call.
-- **A statistic may log or read the clock.** If its answer depends on the clock or on random numbers, the seed path won't reproduce the result.
-- Every interval has the same options, and so has every test.
-- Intervals and tests also return the `observed` statistic, and the `distribution` of every replicate's, for a histogram. An interval's doesn't have the NaNs that it left out.
-- An interval runs from the k-th smallest statistic to the k-th largest, where k is (the replicates that were kept + 1) × (1 − level) / 2, rounded down. A level has up to six decimal places.
-- The tests' options are `alternative: :two_sided` (or `:greater` or `:less`), `permutations: 9999` and `tie_tolerance: 1e-9`. A one-sided p-value is (1 + the shuffles that are at least as extreme) / (permutations + 1). A two-sided one is twice the smaller of those, and at most 1.
-- So that ordinary rounding doesn't break a tie, a shuffle's statistic ties with the observed one if they differ by at most `tie_tolerance` times a scale. That's the greatest of the observed one's size, the shuffled ones' median size, and their largest size capped at 1. Only finite statistics have a size, and the median of an even number is the greater of the middle two. Pass 0.0 to compare exactly, or a larger tolerance if your statistic loses more than six digits to rounding.
-- **That rule can give a wrong p-value, with no warning,** in three cases:
-  - Statistics that differ by less than a billionth of the scale all tie, so the p-value is too large. That happens to a total of timestamps, or to a likelihood that spans many powers of ten. Subtract the offset, take the logarithm, or pass 0.0.
-  - A statistic that's zero on paper for every shuffle, such as a covariance with a constant column, is ranked by its rounding error, and can look highly significant. A larger tolerance doesn't help, so have the statistic round its own answer.
-  - If your values are over about a million times the scale, rounding can split ties, even in a plain difference of means, so the p-value is too small. To recognize it, look for values in `distribution` that equal `observed` on paper but not in their later digits. Work in whole units, such as cents or millionths of a degree, which add up exactly. Or pass a larger tolerance, though not one so large that it ties statistics that really differ. Two kinds of data with decimals are at risk:
-    - Values that share their first six digits or more, such as latitudes of 51.500004 and 51.500005. One such test gives p = 0.046, where whole millionths or a tolerance of 1e-6 give the right 0.0718.
-    - Values in the millions or above, such as 983,000,000.3, with so many repeats that most shuffles' statistic is zero on paper, which leaves a scale of 1. One such test gives p = 0.3179, where whole tenths or a tolerance of 1e-3 give the right 0.7895.
-- Intervals and tests fail with a `Problem` if the dataset or a group is empty, if a statistic is NaN and can't be left out, or if there are too few replicates for the level. They also fail if there are no groups or no complete pairs, or if paired lists differ in size, with missing entries counted.
-- Two groups with the same name would be drawn in step, so even a single resample of them fails. A single resample of an empty group, or of no groups, is empty.
+- `groups` is a list of `Group { name, rows }`, of any sizes. Any text is a name. Results and statistics get the groups in your order, with their names. A group's draws don't depend on the other groups.
+- The ranges of a level, a count, a bound and a tolerance are checked at run time where the compiler can't see them, so convert a number from outside first, as with `resample.Count.of(n)`.
+
+### How answers are worked out
+
+- An interval runs from the k-th smallest statistic to the k-th largest, where k is (the replicates that were kept + 1) × (1 − level) / 2, rounded down. Nothing is interpolated.
+- A one-sided p-value is (1 + the shuffles that are at least as extreme) / (permutations + 1). A two-sided one is twice the smaller of those, and at most 1.
+- A shuffle's statistic ties with the observed one if they differ by at most `tie_tolerance` times a scale. That's the greatest of the observed one's size, the shuffled ones' median size, and their largest size capped at 1. Only finite statistics have a size, and the median of an even number is the greater of the middle two.
+
+### Failures
+
+A call that's refused fails with a `Problem`.
+
+| Problem | When an interval or a test has it |
+|-|-|
+| `:empty_dataset` | The dataset or a list of `two_sample_test` is empty, or there are no groups, no pairs or no complete pairs |
+| `:empty_group(name)` | A group is empty. `two_sample_interval`'s are named `first` and `second` |
+| `:repeated_group_name(name)` | Two groups have the same name, so they'd be drawn in step |
+| `:unequal_sizes(first, second)` | Paired lists differ in size, with missing entries counted |
+| `:too_few_replicates(needed)` | There are too few replicates for the level |
+| `:nan_for_dataset` | The statistic of the dataset itself is NaN |
+| `:nan_for_replicate(number)` | A shuffle's statistic is NaN, or an interval has more NaNs than it can leave out |
+
+A single resample only fails for a repeated name. One of an empty dataset, of an empty group or of no groups is empty.
 
 ## Entropy, and banning it
 
@@ -220,39 +305,17 @@ This is enough to repeat a result in another language.
 
 ## What's proved
 
-**Paths and repeating a result**
-- A path is printed as described above, and reads back from that text and from no other. Two different paths never have the same text.
-- A child stream depends only on its parent's path and its own name, so drawing from one stream never shifts its children or its siblings.
-- To save time, the part of a path that many replicates share is only hashed once. That gives exactly the draws of the child with the whole name.
-- Every result carries its stream's path, and a bootstrap or a shuffle comes out the same when it's repeated from that path.
-- If an interval or a test gives a result, repeating it from the printed path, with the same data and options, isn't refused and gives an identical one. A repeated interval leaves out the same replicates, and compares as equal.
-- `observed` is the statistic of the dataset, and each value in a `distribution` is the statistic of its replicate's resample. More replicates or shuffles never shift the earlier ones.
+The compiler proves these promises. proved.stet has the same headings, and under each it has the laws or says where they are.
 
-**Resamples**
-- Every bootstrap index is at least 0 and less than the dataset's size. A bootstrap has that many rows, and they're the ones that its indices name.
-- Each of those indices is a bounded draw among all the rows. A bounded draw favors no index: each one comes from exactly as many of the 2^64 raw values, and the rest are rejected.
-- A shuffle has exactly its input's values, with the same counts.
-
-**Groups**
-- A row never leaves its group. A grouped bootstrap keeps each group's size and picks only that group's rows, and a grouped shuffle keeps exactly each group's values, with the same counts. Both keep the groups' order and names.
-- Each group gets exactly the bootstrap or shuffle of its rows on the child of its name. So adding, removing, reordering or changing other groups never shifts its draws.
-- A grouped resample fails if two groups have the same name, and never otherwise.
-- A two-sample interval bootstraps its lists as groups named `first` and `second`.
-- A paired test shuffles each pair as a group that's named by its position, and never splits a pair.
-
-**Missing measurements**
-- Each pair is either used whole or reported as left out. `pairs_used` counts the complete pairs, and `left_out` has exactly the other positions, in rising order.
-- The pairs that are tested are exactly the complete ones, in order. Each is shuffled as a group that's named by its position in the caller's lists.
-- A measurement whose partner is missing never affects the result.
-- With nothing missing, the test gives exactly `paired_test`'s answer, and is refused just when that is.
-
-**Intervals and p-values,** with groups or without
-- A p-value is exactly what the formula and the rule for ties above give for its `distribution`, with the caller's alternative and tolerance. The edges of a tie are rounded as floats are. It's at least 1 / (permutations + 1), and at most 1.
-- A tolerance never makes a p-value smaller than comparing exactly would, and 0.0 does compare exactly.
-- An interval's ends are in order, and are the k-th smallest and k-th largest values in its `distribution`. At most (1 − level) / 2 of the values lie beyond each end.
-- In an interval, each replicate is either used or reported as left out, and it's left out just if its statistic is NaN. `left_out` is in rising order, and `distribution` has the others' statistics in order. No more than 1 in 100 are left out, and those that are kept are enough for the level.
-- A result reports the level or the alternative that it was given.
-- A call fails if the dataset or a group is empty, there are no groups or no complete pairs, two groups have the same name, paired lists differ in size, a statistic fails, the dataset's or a shuffle's statistic is NaN, more replicates are NaN than can be left out, or there are too few replicates for the level, and never otherwise.
+- **Repeating a result.** A path is printed as described above, and reads back from that text and from no other. Repeating a resample, an interval or a test from its path, with the same data and options, isn't refused and gives an identical result. A repeated interval leaves out the same replicates, and compares as equal.
+- **No draw shifts another.** A child stream depends only on its parent's path and its own name. More replicates never shift the earlier ones, and other groups never shift a group's draws.
+- **Resamples.** A bootstrap has as many rows as the dataset, and each is picked from all of them by a draw that favors none. A shuffle has exactly its input's values, with the same counts.
+- **Groups and pairs.** Each group, each list of a two-sample interval and each pair is resampled by itself, on the child of its name. So a row never leaves its group, a group keeps its size, and a pair is never split.
+- **Missing measurements.** Each complete pair is used whole, and exactly the others are reported as left out. A measurement whose partner is missing never affects the result. With nothing missing, the answer is exactly `paired_test`'s.
+- **Intervals and p-values.**
+  - `observed` is the dataset's statistic, and `distribution` has each resample's, in order. An interval leaves out and reports just the NaNs, and at most 1 in 100.
+  - The ends and the p-value are exactly what [the formulas](#how-answers-are-worked-out) give for that distribution, with the edges of a tie rounded as floats are. A p-value is from 1 / (permutations + 1) to 1. A tolerance of 0.0 compares exactly, and no other makes the p-value smaller than that does.
+  - A call fails just when its statistic does, or for one of the reasons under [Failures](#failures).
 
 The compiler also checks that no call but `from_entropy` uses a port, unless your statistic does.
 
@@ -267,7 +330,9 @@ The compiler also checks that no call but `from_entropy` uses a port, unless you
 
 - That draws, resamples, an interval and p-values equal fixed values from a separate implementation in Python, and that resamples of up to 70,000 rows follow the recipe above. This is what keeps them the same from one release to the next.
 - That the grouped resamples and analyses, and intervals that leave out NaNs, equal fixed values from the package's owner, and that the four example programs above print what they say.
-- The defaults of every option.
+- The defaults of every option, and that an interval which is saved as JSON reads back as equal.
+- That a two-sample interval equals the grouped interval of its two lists. Their draws are proved to be the same.
+- That a call stops as soon as a NaN means that it has to be refused.
 - That a paired test is about as fast as a plain loop that follows the recipe, and that a long path doesn't slow an analysis much.
 - That similar paths give different draws.
 - That resamples are evenly spread, that every order of a shuffle is equally likely, and that intervals cover and tests reject about as often as they should. Of the analyses with groups, that's tried for the two-sample interval and the paired test.
@@ -275,5 +340,3 @@ The compiler also checks that no call but `from_entropy` uses a port, unless you
 - Which `Problem` is reported, with the name, the sizes or the replicate that it gives, and that a statistic's own failure reaches the caller.
 - That `from_entropy` records its whole seed, and that the ban's lines, as they're printed above, stop a build. That's tried in a new block, in a new tool's block and with a second program.
 - That the course's own `main` refuses a submission that reads a clock, its process id, a file, its arguments or standard input.
-
-The ranges of a level, a count, a bound and a tolerance are checked at run time where the compiler can't see them, so convert a number from outside first, as with `resample.Count.of(n)`.
