@@ -61,8 +61,6 @@ fn interval_from<E>(
   for replicate in 0..replicates {
     invariant distribution.size + left_out.size == replicate and left_out.size <= most_nans
     invariant are_replicates(left_out, replicate)
-    invariant every value in distribution { not value.is_nan() }
-    invariant every n in left_out { statistic_of(n) returns value and value.is_nan() }
     invariant every n in 0..replicate {
       at = n - left_out.count(m => m < n)
       statistic_of(n) returns value

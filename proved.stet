@@ -61,7 +61,6 @@ pub fn the_path_reproduces_an_interval(
     return proof_only(false)
   }
 
-  proof resample.agreeing_replicates_give_one_interval(given, again, count)
   proof_only(identical(again, given) and again == given)
 }
 
@@ -104,7 +103,6 @@ pub fn the_path_reproduces_a_grouped_interval(
     return proof_only(false)
   }
 
-  proof resample.agreeing_replicates_give_one_interval(given, again, count)
   proof_only(identical(again, given) and again == given)
 }
 

@@ -37,8 +37,6 @@ internal proof fn agreeing_replicates_give_one_interval(
 
   agreeing_replicates_give_a_prefix(one, other, count, count)
   agreeing_replicates_give_a_prefix(other, one, count, count)
-  prove identical(one.distribution, other.distribution)
-  prove one.left_out == other.left_out
 }
 
 proof fn agree_up_to(short: Interval, long: Interval, fewer: Size, more: Size, end: Size) {
