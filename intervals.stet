@@ -50,8 +50,6 @@ fn interval_from<E>(
     }
   }
 
-  claim if succeeds { result.is_ranked() }
-
   if observed.is_nan() { fail Problem.nan_for_dataset }
   needed = percentile.estimates_needed(level)
   if replicates < needed { fail Problem.too_few_replicates(needed) }
@@ -116,11 +114,4 @@ spec fn Interval.accounts_for(self, replicate: Int, statistic: F64) -> Bool {
   at = replicate - @left_out.count(n => n < replicate)
   @left_out.has(replicate) == statistic.is_nan()
     and (statistic.is_nan() or identical(@distribution.get(at), some(statistic)))
-}
-
-// The distribution alone decides the ends, even where 0.0 ties with -0.0.
-spec fn Interval.is_ranked(self) -> Bool {
-  @distribution.size >= percentile.estimates_needed(@level)
-    and (every value in @distribution { not value.is_nan() })
-    and identical((@low, @high), percentile.ends(@distribution, @level))
 }

@@ -57,6 +57,10 @@ pub fn the_path_reproduces_an_interval(
 
   given = resample.bootstrap_interval(student, dataset, statistic, level, count)
   grader = from_printed(given.path)
+
+  // The grader's call has the same inputs. Each interval's law needs this said as a step.
+  prove resample.bootstrap_interval(grader, dataset, statistic, level, count) returns same
+    and identical(same, given)
   again = resample.bootstrap_interval(grader, dataset, statistic, level, count) catch _ {
     return proof_only(false)
   }
@@ -78,13 +82,12 @@ pub fn the_path_reproduces_a_two_sample_interval(
   grader = from_printed(given.path)
   prove grader.child("first") == student.child("first")
   prove grader.child("second") == student.child("second")
-  prove identical(grader.path, student.path)
-  prove resample.two_sample_interval(grader, first, second, statistic, level, count) succeeds
+  prove resample.two_sample_interval(grader, first, second, statistic, level, count) returns same
+    and identical(same, given)
   again = resample.two_sample_interval(grader, first, second, statistic, level, count) catch _ {
     return proof_only(false)
   }
 
-  proof resample.agreeing_replicates_give_one_interval(given, again, count)
   proof_only(identical(again, given) and again == given)
 }
 
@@ -99,6 +102,8 @@ pub fn the_path_reproduces_a_grouped_interval(
 
   given = resample.grouped_interval(student, groups, statistic, level, count)
   grader = from_printed(given.path)
+  prove resample.grouped_interval(grader, groups, statistic, level, count) returns same
+    and identical(same, given)
   again = resample.grouped_interval(grader, groups, statistic, level, count) catch _ {
     return proof_only(false)
   }

@@ -103,6 +103,8 @@ pub fn grouped_interval<T: Copy, E>(
   check_groups(groups)
   observed = statistic(groups)
   bootstraps = GroupedResampler.new(:bootstrap, stream.path, groups)
+
+  // The claims above are about `grouped_bootstrap`, and these are the same resamples.
   prove every n in 0..replicates {
     if grouped_bootstrap(stream, groups, n) returns drawn {
       identical(bootstraps.draw(n), drawn.values)

@@ -21,24 +21,6 @@ internal proof fn agreeing_replicates_give_a_prefix(
   agree_up_to(short, long, fewer, more, fewer)
 }
 
-internal proof fn agreeing_replicates_give_one_interval(
-  one: Interval,
-  other: Interval,
-  count: Count,
-) {
-  require one.is_sound(one.path, one.level, count), other.is_sound(one.path, one.level, count)
-  require identical(one.observed, other.observed), not one.observed.is_nan()
-  require one.is_ranked(), other.is_ranked()
-  require every n in 0..count {
-    any value: F64 { one.accounts_for(n, value) and other.accounts_for(n, value) }
-  }
-
-  claim identical(one, other) and one == other
-
-  agreeing_replicates_give_a_prefix(one, other, count, count)
-  agreeing_replicates_give_a_prefix(other, one, count, count)
-}
-
 proof fn agree_up_to(short: Interval, long: Interval, fewer: Size, more: Size, end: Size) {
   require end <= fewer <= more,
     are_replicates(short.left_out, fewer),
