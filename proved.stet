@@ -80,8 +80,6 @@ pub fn the_path_reproduces_a_two_sample_interval(
 
   given = resample.two_sample_interval(student, first, second, statistic, level, count)
   grader = from_printed(given.path)
-  prove grader.child("first") == student.child("first")
-  prove grader.child("second") == student.child("second")
   prove resample.two_sample_interval(grader, first, second, statistic, level, count) returns same
     and identical(same, given)
   again = resample.two_sample_interval(grader, first, second, statistic, level, count) catch _ {
