@@ -1,7 +1,8 @@
 // Draws resamples by README.md's recipe. Published results depend on every step of it.
 //
 // Writing and hashing a path costs more than a small dataset's draws do. So an analysis makes one
-// resampler, which does that once, and then asks it for each replicate.
+// resampler, which does that once, and then asks it for each replicate. The functions between a
+// call and its draws are `inline`, since calling them for every small group costs a few percent.
 
 import ./resample { Group }
 import ./seed_path { SeedPath }
@@ -16,11 +17,11 @@ pub table Method | label: Str {
 // The numbered resamples of one stream, by one method.
 pub type Resampler { method: Method, series: Series }
 
-pub fn Resampler.new(method: Method, path: SeedPath) -> Resampler {
+pub inline fn Resampler.new(method: Method, path: SeedPath) -> Resampler {
   Resampler { method, series: method.series_on(path) }
 }
 
-pub fn Resampler.draw<T: Copy>(self, rows: [T], replicate: Size) -> List<T> {
+pub inline fn Resampler.draw<T: Copy>(self, rows: [T], replicate: Size) -> List<T> {
   claim result.size == rows.size
 
   @method.draw(@series, rows, Numeral(replicate))
@@ -32,7 +33,7 @@ pub type GroupedResampler<T: Copy> { method: Method, groups: [Group<T>], series:
   where series.size == groups.size
 
 // Each group is drawn on the child of its name, so no group depends on which others exist.
-pub fn GroupedResampler.new(
+pub inline fn GroupedResampler.new(
   method: Method,
   path: SeedPath,
   groups: [Group<T>],
@@ -49,7 +50,7 @@ pub fn GroupedResampler.new(
 
 // The claims here spell out their sizes, because a program that adds this package can only use
 // plain claims to show that the indexes into a pair are in range.
-pub fn GroupedResampler.draw(self, replicate: Size) -> List<Group<T>> {
+pub inline fn GroupedResampler.draw(self, replicate: Size) -> List<Group<T>> {
   claim result.size == @groups.size
   claim every i in 0..@groups.size { result[i].rows.size == @groups[i].rows.size }
 
@@ -76,7 +77,7 @@ pub fn bootstrap_indices(path: SeedPath, size: Size, replicate: Size) -> List<In
 
 fn Method.series_on(self, path: SeedPath) -> Series { Series.new(path, @label) }
 
-fn Method.draw_each<T: Copy>(
+inline fn Method.draw_each<T: Copy>(
   self,
   series: [Series],
   groups: [Group<T>],
@@ -95,7 +96,7 @@ fn Method.draw_each<T: Copy>(
   })
 }
 
-fn Method.draw<T: Copy>(self, series: Series, rows: [T], replicate: Numeral) -> List<T> {
+inline fn Method.draw<T: Copy>(self, series: Series, rows: [T], replicate: Numeral) -> List<T> {
   claim result.size == rows.size
 
   match self {
