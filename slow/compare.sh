@@ -10,6 +10,9 @@
 # A loop can also be 10% slower at one of the stack's four positions in a cache line, and which one
 # a program gets depends on its other code. So there's a figure for each position. If the old build
 # has a slow one, that shows as a large gain.
+#
+# Where the code lands matters too, and this can't vary that. It moves the calls on tiny data by up
+# to 15% either way, so check such a figure in a program that makes only that call.
 set -e
 
 runs=${RUNS:-5}
