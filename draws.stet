@@ -1,11 +1,10 @@
 // Draws resamples by README.md's recipe. Published results depend on every step of it.
 //
 // Writing and hashing a path costs more than a small dataset's draws do. So an analysis makes one
-// resampler, which does that once, and then asks it for each replicate. Most functions between a
+// resampler, which does that once, and then asks it for each replicate. The functions between a
 // call and its draws are `inline`, since calling them for every small group costs a few percent.
 // Before you simplify any of this, compare the speeds with slow/compare.sh.
 
-import hint
 import ./generator { Generator }
 import ./resample { Group }
 import ./seed_path { SeedPath }
@@ -93,57 +92,17 @@ inline fn Method.draw_each<T: Copy>(
   claim SeedPath.text never called  // This runs for every replicate, and a path can be long.
 
   numeral = Numeral(replicate)
-  match self {
-    :bootstrap => bootstrap_each(series, groups, numeral)
-    :shuffle => shuffle_each(series, groups, numeral)
-  }
-}
-
-// Each method has its own loop over the groups, which isn't inlined. One loop that calls
-// `Method.draw` gives the same answers, but makes a paired test up to 5% slower.
-fn bootstrap_each<T: Copy>(
-  series: [Series],
-  groups: [Group<T>],
-  replicate: Numeral,
-) -> List<Group<T>> {
-  require series.size == groups.size
-
-  claim result.size == groups.size
-  claim every i in 0..groups.size { result[i].rows.size == groups[i].rows.size }
-
-  hint.no_inline()
-  List.filled_by(groups.size, i => Group {
-    name: groups[i].name,
-    rows: Method.bootstrap.draw(series[i], groups[i].rows, replicate),
+  List.filled_by(groups.size, i => match self {
+    :bootstrap => Group { name: groups[i].name, rows: @draw(series[i], groups[i].rows, numeral) }
+    :shuffle => {
+      // The arm above would give the same shuffle, but this order is faster. Copying the name gives
+      // the processor work to do while it finishes the hash, which the shuffle has to wait for.
+      // Without that, a paired test is 1% to 18% slower, depending on where its stack lies.
+      start = series[i].generator(numeral)
+      name = copy groups[i].name
+      Group { name, rows: shuffle_rows(start, groups[i].rows) }
+    }
   })
-}
-
-fn shuffle_each<T: Copy>(
-  series: [Series],
-  groups: [Group<T>],
-  replicate: Numeral,
-) -> List<Group<T>> {
-  require series.size == groups.size
-
-  claim result.size == groups.size
-  claim every i in 0..groups.size { result[i].rows.size == groups[i].rows.size }
-
-  hint.no_inline()
-  List.filled_by(groups.size, i => {
-    // In this order, the processor can copy the name while it finishes the hash, which saves 1%.
-    start = generator_out_of_line(series[i], replicate)
-    name = copy groups[i].name
-    Group { name, rows: shuffle_rows(start, groups[i].rows) }
-  })
-}
-
-// This keeps the hashing out of `shuffle_each`, which is built for AVX2. There the hash's state
-// would be copied to the stack 32 bytes at a time, and in a program whose stack makes that cross a
-// cache line, a paired test would be 10% slower. The hint isn't on `Series.generator` itself, since
-// that slows the calls without groups by up to 3%.
-fn generator_out_of_line(series: Series, replicate: Numeral) -> Generator {
-  hint.no_inline()
-  series.generator(replicate)
 }
 
 inline fn Method.draw<T: Copy>(self, series: Series, rows: [T], replicate: Numeral) -> List<T> {

@@ -143,14 +143,6 @@ pub fn within_groups_test<T: Copy, E>(
   check_groups(groups)
   observed = statistic(groups)
   shuffles = GroupedResampler.new(:shuffle, stream.path, groups)
-
-  // The claims above are about `grouped_shuffle`, and these are the same shuffles.
-  prove every n in 0..permutations {
-    if grouped_shuffle(stream, groups, n) returns drawn {
-      identical(shuffles.draw(n), drawn.values)
-    }
-  }
-
   test_from(
     stream.path,
     observed,

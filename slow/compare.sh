@@ -45,7 +45,7 @@ race() {
 
 compare() {
   printf '%-20s %6d x %-8d' "$@"
-  for position in 0 1 2 3; do
+  for position in 1 2 3 4; do
     for _ in $(seq "$runs"); do race "$@" "$position"; done > "$work/extras"
     sort -g "$work/extras" | awk '
       { extra[NR] = $1 }

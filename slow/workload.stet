@@ -2,7 +2,6 @@
 // The arguments are the call, the number of rows, pairs or groups, the number of resamples, and how
 // many steps of 16 bytes to move the stack down by.
 import codec
-import hint
 import resample { Count, Group, Stream }
 import sha256
 import unix { Process }
@@ -29,7 +28,6 @@ fn second_total(groups: [Group<F64>]) -> F64 { groups.sum(group => group.rows[1]
 
 // Returns a number for each resample.
 fn run(call: Call, size: Count, count: Count) -> List<F64> {
-  hint.no_inline()
   stream = Stream.new(2027).child("sleep")
   first = List.filled_by(size, i => F64(i % 97))
   second = List.filled_by(size, i => F64(i % 97 + i % 3 - 1))
@@ -69,7 +67,6 @@ fn count_from(text: Str) -> Count {
 }
 
 fn measure() {
-  hint.no_inline()
   [name, size, count, _] = Env.args() else fail BadArguments {}
   call = Call.from_name("{name}") else fail BadArguments {}
 
@@ -82,9 +79,9 @@ fn measure() {
   Console.print("{codec.hex(sha256.sha256(bytes))} {time}")
 }
 
-// Each level of this takes 16 bytes of stack. Adding to the result keeps it from becoming a loop.
+// The compiler joins each two levels of this into one frame of 16 bytes. Adding to the result keeps
+// it from becoming a loop.
 fn measure_below(frames: u8) -> Int {
-  hint.no_inline()
   if frames == 0 {
     measure()
     return 0
@@ -97,5 +94,7 @@ fn measure_below(frames: u8) -> Int {
 fn main() {
   [_, _, _, steps] = Env.args() else fail BadArguments {}
   frames = u8.of(steps.to_int() else fail BadArguments {}) else fail BadArguments {}
-  _ = measure_below(frames)
+
+  // With only one caller, `measure` would be inlined into `measure_below`, and enlarge its frames.
+  if frames == 0 { measure() } else { _ = measure_below(2 * frames) }
 }
